@@ -1,0 +1,62 @@
+// Points, and the exact arithmetic that every decision about a hull is made with.
+
+must not panic
+
+// With this limit, a cross product of two differences is at most 8 * 10^18, and so fits in an Int.
+// Its dot product with a point then fits in an i128.
+pub const max_coordinate = 1_000_000_000
+
+// Points are ordered by x, then y, then z. They also serve as directions.
+pub data Point2 { x: Int, y: Int }
+pub data Point3 { x: Int, y: Int, z: Int }
+
+Point2 is Ordered
+Point3 is Ordered
+
+pub fn Point2.is_in_range(self) -> Bool {
+  -max_coordinate <= @x <= max_coordinate and -max_coordinate <= @y <= max_coordinate
+}
+
+pub fn Point3.is_in_range(self) -> Bool {
+  -max_coordinate <= @x <= max_coordinate
+    and -max_coordinate <= @y <= max_coordinate
+    and -max_coordinate <= @z <= max_coordinate
+}
+
+// A point that the arithmetic below can't overflow on.
+pub type Safe2 = Point2 where it.is_in_range()
+pub type Safe3 = Point3 where it.is_in_range()
+
+// Twice the signed area of a triangle. It's positive if c is to the left of the line from a to b,
+// and zero if the three are in line.
+pub fn turn(a: Safe2, b: Safe2, c: Safe2) -> Int {
+  claim result == a.x * (b.y - c.y) + b.x * (c.y - a.y) + c.x * (a.y - b.y)
+
+  (b.x - a.x) * (c.y - a.y) - (b.y - a.y) * (c.x - a.x)
+}
+
+// How far a point is in a direction, times the direction's length.
+pub fn reach2(direction: Point2, point: Safe2) -> i128 {
+  i128(direction.x) * point.x + i128(direction.y) * point.y
+}
+
+pub fn reach3(direction: Point3, point: Safe3) -> i128 {
+  i128(direction.x) * point.x + i128(direction.y) * point.y + i128(direction.z) * point.z
+}
+
+// A normal of a triangle, on the side from which a, b and c go counterclockwise. It's zero if the
+// three are in line.
+pub fn normal_of(a: Safe3, b: Safe3, c: Safe3) -> Point3 {
+  // It's at right angles to the triangle.
+  claim reach3(result, a) == reach3(result, b) and reach3(result, a) == reach3(result, c)
+
+  Point3 {
+    x: (b.y - a.y) * (c.z - a.z) - (b.z - a.z) * (c.y - a.y),
+    y: (b.z - a.z) * (c.x - a.x) - (b.x - a.x) * (c.z - a.z),
+    z: (b.x - a.x) * (c.y - a.y) - (b.y - a.y) * (c.x - a.x),
+  }
+}
+
+pub fn are_in_line(a: Safe3, b: Safe3, c: Safe3) -> Bool {
+  normal_of(a, b, c) == Point3 { x: 0, y: 0, z: 0 }
+}
