@@ -1,0 +1,67 @@
+// Exact convex hulls of integer points, in two or three dimensions.
+//
+// Points may repeat, or lie in a line or a plane. A hull is always written the same way, so two
+// hulls are == exactly when they have the same shape and the same tags.
+
+pub module
+
+import ./geometry/outline
+import ./geometry/points as geometry { Safe2 }
+
+// A hull's coordinates go from -max_coordinate to max_coordinate, which is 1,000,000,000.
+pub const max_coordinate = geometry.max_coordinate
+
+pub type Point2 = geometry.Point2
+
+// A point with the caller's own data. A hull that was built without tags has () for each.
+pub data Tagged<Point, Tag> { point: Point, tag: Tag }
+
+// The point at this position in the input is the first with a coordinate beyond the limit.
+pub data OutOfRange { index: Int }
+
+OutOfRange is Shown {
+  fn text(self) -> Text {
+    "point {@index} has a coordinate that isn't from {-max_coordinate} to {max_coordinate}"
+  }
+}
+
+// A convex hull in the plane: nothing, a point, a segment or a polygon.
+pub type Hull2<Tag: Owned + Copy = ()> {
+  // They go counterclockwise from the least, by x and then y.
+  pub readonly corners: List<Tagged<Point2, Tag>>,
+  // The same points without their tags, which is what queries read.
+  points: List<Safe2>,
+}
+  claim @points.size == @corners.size
+  claim every at, corner in @corners { corner.point == @points[at] }
+
+Hull2 is Equal
+
+// Returns the hull of points that have no tags.
+pub fn hull2(points: [Point2]) -> Hull2 fails OutOfRange {
+  claim fails == points.any(point => not point.is_in_range())
+  claim if succeeds {
+    every corner in result.corners { points.has(corner.point) }
+  }
+
+  tagged_hull2(points.map(point => Tagged { point, tag: () }))
+}
+
+// Returns the hull of tagged points. A point that's repeated keeps its first tag.
+pub fn tagged_hull2<Tag: Owned + Copy>(items: [Tagged<Point2, Tag>]) -> Hull2<Tag>
+    fails OutOfRange {
+  claim fails == items.any(item => not item.point.is_in_range())
+  claim if succeeds {
+    every corner in result.corners {
+      any item in items { identical(item, corner) }
+    }
+  }
+
+  if items.find_where(item => not item.point.is_in_range()) is some(index) {
+    fail OutOfRange { index }
+  }
+
+  points: List<Safe2> = items.map(item => item.point)
+  indexes = outline.corner_indexes(points)
+  Hull2 { corners: indexes.map(at => items[at]), points: indexes.map(at => points[at]) }
+}

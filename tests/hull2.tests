@@ -1,0 +1,80 @@
+import convex { OutOfRange, Point2, Tagged, max_coordinate, hull2, tagged_hull2 }
+import random
+import ./model2 as model
+
+const far = max_coordinate
+
+// A few values make points repeat and line up. The second set makes them only just fail to.
+const scales = [[-3, -2, -1, 0, 1, 2, 3], [-far, 1 - far, -1, 0, 1, far - 1, far]]
+
+fn xy(x: Int, y: Int) -> Point2 { Point2 { x, y } }
+
+fn scatter(edit rng: random.Rng, count: Int, values: [Int]) -> List<Point2> {
+  List.filled_by(count, _ => xy(values[rng.below(values.size)], values[rng.below(values.size)]))
+}
+
+fn corners_of(points: [Point2]) -> List<Point2> {
+  hull2(points).corners.map(corner => corner.point)
+}
+
+fn numbered(points: [Point2]) -> List<Tagged<Point2, Int>> {
+  List.filled_by(points.size, at => Tagged { point: points[at], tag: at })
+}
+
+fn check_corners(points: [Point2]) {
+  found = tagged_hull2(numbered(points)).corners
+  ring = found.map(corner => corner.point)
+  expect ring.sorted() == model.corners(points)
+  expect found.all(corner => points.find(corner.point) == corner.tag)
+  expect ring.first() == ring.min()
+  for i, a in ring {
+    b = ring[(i + 1) % ring.size]
+    expect points.all(p => model.area(a, b, p) >= 0)
+  }
+}
+
+test "a hull may be empty, a point, a segment or a polygon" {
+  expect corners_of([]).is_empty()
+  expect corners_of([xy(4, 5), xy(4, 5)]) == [xy(4, 5)]
+  expect corners_of([xy(1, 1), xy(3, 3), xy(0, 0), xy(2, 2)]) == [xy(0, 0), xy(3, 3)]
+  expect corners_of([xy(2, 2), xy(1, 1), xy(0, 2), xy(1, 0), xy(2, 0), xy(0, 0)])
+    == [xy(0, 0), xy(2, 0), xy(2, 2), xy(0, 2)]
+}
+
+test "of three points that tie for farthest, the middle one isn't a corner" {
+  expect corners_of([xy(0, 0), xy(9, 0), xy(4, 5), xy(3, 5), xy(5, 5)])
+    == [xy(0, 0), xy(9, 0), xy(5, 5), xy(3, 5)]
+}
+
+test "every part of a small grid has the model's corners" {
+  for mask in 0..1 << 12 {
+    cells = List.filled_by(12, cell => cell).filter(cell => ((mask >> cell) & 1) == 1)
+    check_corners(cells.map(cell => xy(cell % 4, cell / 4)))
+  }
+}
+
+test "scattered points have the model's corners" (seed: Int) {
+  var rng = random.new(seed)
+  for values in scales {
+    for count in 0..16 { check_corners(scatter(edit rng, count, values)) }
+  }
+}
+
+test "input order never changes the shape" (seed: Int) {
+  var rng = random.new(seed)
+  for values in scales {
+    var points = scatter(edit rng, rng.below(60), values)
+    before = hull2(points)
+    rng.shuffle(edit points)
+    expect hull2(points) == before
+  }
+}
+
+test "a coordinate beyond the limit is refused" {
+  bad = each(far + 1, -far - 1, Int.max_value(), Int.min_value())
+  point = each(xy(bad, 0), xy(0, bad))
+  expect hull2([xy(far, -far), point, point]) fails OutOfRange { index: 1 }
+}
+
+expect "{OutOfRange { index: 3 }}"
+  == "point 3 has a coordinate that isn't from -1000000000 to 1000000000"
