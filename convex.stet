@@ -13,6 +13,9 @@ pub const max_coordinate = geometry.max_coordinate
 
 pub type Point2 = geometry.Point2
 
+// :inside, :on or :outside. A hull with no area, or in 3D no volume, has no inside.
+pub type Location = geometry.Location
+
 // A point with the caller's own data. A hull that was built without tags has () for each.
 pub data Tagged<Point, Tag> { point: Point, tag: Tag }
 
@@ -65,3 +68,11 @@ pub fn tagged_hull2<Tag: Owned + Copy>(items: [Tagged<Point2, Tag>]) -> Hull2<Ta
   indexes = outline.corner_indexes(points)
   Hull2 { corners: indexes.map(at => items[at]), points: indexes.map(at => points[at]) }
 }
+
+// Says where any point is, even one beyond the limit. It takes logarithmic time.
+pub fn Hull2.locate(self, point: Point2) -> Location {
+  if point.is_in_range() { outline.locate(@points, point) } else { :outside }
+}
+
+// Whether a point is inside or on the hull.
+pub fn Hull2.contains(self, point: Point2) -> Bool { @locate(point) != :outside }

@@ -1,7 +1,7 @@
 // Convex outlines in the plane. An outline is a list of corners that goes counterclockwise from
 // the least one. It may have none, one or two.
 
-import ./points { Safe2, turn }
+import ./points { Location, Safe2, turn }
 
 // A point, and its position in the input.
 data Site { point: Safe2, index: Int }
@@ -77,4 +77,32 @@ fn gather_outside(edit sites: [Site], start: Safe2, end: Safe2) -> Int {
   }
 
   count
+}
+
+pub fn locate(corners: [Safe2], point: Safe2) -> Location {
+  match corners {
+    [] => :outside
+    [only] => if point == only { :on } else { :outside }
+    [start, end] => if turn(start, end, point) == 0 and start <= point <= end {
+      :on
+    } else {
+      :outside
+    }
+    else => locate_in_polygon(corners, point)
+  }
+}
+
+// The diagonals from the first corner cut a polygon into wedges. A binary search finds the one that
+// the point is in, and then only that wedge's edge matters.
+fn locate_in_polygon(corners: [Safe2], point: Safe2) -> Location {
+  require corners.size >= 3
+
+  hub = corners[0]
+  last = corners.size - 1
+  at_hub = min(turn(hub, corners[1], point), turn(corners[last], hub, point))
+  if at_hub < 0 { return :outside }
+
+  wedge = 1 + corners[2..last].partition_point(corner => turn(hub, corner, point) >= 0)
+  at_edge = turn(corners[wedge], corners[wedge + 1], point)
+  if at_edge < 0 { :outside } else if at_edge == 0 or at_hub == 0 { :on } else { :inside }
 }

@@ -13,6 +13,9 @@ pub data Point3 { x: Int, y: Int, z: Int }
 Point2 is Ordered
 Point3 is Ordered
 
+// Where a point is in relation to a hull. A hull with no area, or in 3D no volume, has no inside.
+pub type Location = inside | on | outside
+
 pub fn Point2.is_in_range(self) -> Bool {
   -max_coordinate <= @x <= max_coordinate and -max_coordinate <= @y <= max_coordinate
 }

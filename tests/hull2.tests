@@ -78,3 +78,49 @@ test "a coordinate beyond the limit is refused" {
 
 expect "{OutOfRange { index: 3 }}"
   == "point 3 has a coordinate that isn't from -1000000000 to 1000000000"
+
+test "a point is inside, on or outside a triangle" {
+  hull = hull2([xy(0, 0), xy(4, 0), xy(0, 4)])
+  expect hull.locate(xy(1, 1)) == :inside and hull.contains(xy(1, 1))
+  expect hull.locate(xy(2, 2)) == :on and hull.contains(xy(2, 2))
+  expect hull.locate(xy(5, 0)) == :outside and not hull.contains(xy(5, 0))
+}
+
+test "a billionth of a unit is enough to be off an edge" {
+  hull = hull2([xy(-far, -far), xy(far, far - 1), xy(-far, far)])
+  expect hull.locate(xy(far - 1, far - 2)) == :outside
+  expect hull.locate(xy(1 - far, 1 - far)) == :inside
+}
+
+test "a point beyond the limit is outside the largest hull" {
+  hull = hull2([xy(-far, -far), xy(far, -far), xy(far, far), xy(-far, far)])
+  bad = each(far + 1, -far - 1, Int.max_value(), Int.min_value())
+  expect hull.locate(each(xy(bad, 0), xy(0, bad))) == :outside
+}
+
+test "points are located as in the model, and no input is outside" (seed: Int) {
+  var rng = random.new(seed)
+  for values in scales {
+    for count in 0..12 {
+      points = scatter(edit rng, count, values)
+      hull = hull2(points)
+      expect points.all(point => hull.contains(point))
+      for x in values {
+        for y in values {
+          expect hull.locate(xy(x, y)) == model.locate(points, xy(x, y))
+        }
+      }
+    }
+  }
+}
+
+test "the search finds the right edge among many" {
+  hull = hull2(List.filled_by(201, i => xy(2 * (i - 100), 2 * (i - 100) * (i - 100))))
+  expect hull.corners.size == 201
+  for i in -99..99 {
+    middle = xy(2 * i + 1, i * i + (i + 1) * (i + 1))
+    expect hull.locate(middle) == :on
+    expect hull.locate(xy(middle.x, middle.y + 1)) == :inside
+    expect hull.locate(xy(middle.x, middle.y - 1)) == :outside
+  }
+}

@@ -1,7 +1,7 @@
 // What the spec says of hulls in the plane, worked out by brute force. It uses none of the
 // package's arithmetic.
 
-import convex { Point2 }
+import convex { Location, Point2 }
 
 pub fn area(a: Point2, b: Point2, c: Point2) -> i128 { wedge(a, b) + wedge(b, c) + wedge(c, a) }
 
@@ -35,4 +35,13 @@ pub fn corners(points: [Point2]) -> List<Point2> {
   var unique = points.sorted()
   unique.dedup()
   unique.filter(p => not holds(unique.filter(other => other != p), p))
+}
+
+// A point of the hull is on it if some line through that point has none of the others on one side.
+pub fn locate(points: [Point2], p: Point2) -> Location {
+  if not holds(points, p) { return :outside }
+  if points.all(a => a == p) { return :on }
+  is_on = points.any(a => a != p and points.all(b => area(p, a, b) >= 0))
+    or points.any(a => a != p and points.all(b => area(p, a, b) <= 0))
+  if is_on { :on } else { :inside }
 }
