@@ -64,7 +64,13 @@ pub fn tagged_hull2<Tag: Owned + Copy>(items: [Tagged<Point2, Tag>]) -> Hull2<Ta
     fail OutOfRange { index }
   }
 
-  points: List<Safe2> = items.map(item => item.point)
+  wrap2(items, items.map(item => item.point))
+}
+
+fn wrap2<Tag: Owned + Copy>(items: [Tagged<Point2, Tag>], points: [Safe2]) -> Hull2<Tag> {
+  proved require points.size == items.size
+  proved require every at, item in items { item.point == points[at] }
+
   indexes = outline.corner_indexes(points)
   Hull2 { corners: indexes.map(at => items[at]), points: indexes.map(at => points[at]) }
 }
@@ -76,3 +82,31 @@ pub fn Hull2.locate(self, point: Point2) -> Location {
 
 // Whether a point is inside or on the hull.
 pub fn Hull2.contains(self, point: Point2) -> Bool { @locate(point) != :outside }
+
+// Returns the corner that's farthest in a direction, or none if the hull is empty. The direction
+// can have any length. Of corners that tie, it returns the least, by x and then y.
+pub fn Hull2.farthest(self, direction: Point2) -> Tagged<Point2, Tag>? {
+  claim (result is none) == @corners.is_empty()
+  claim if result is some(best) {
+    any corner in @corners { identical(corner, best) }
+  }
+
+  claim if result is some(best) {
+    every corner in @corners {
+      lead = direction.x * (best.point.x - corner.point.x)
+        + direction.y * (best.point.y - corner.point.y)
+      lead > 0 or (lead == 0 and best.point <= corner.point)
+    }
+  }
+
+  @corners[try geometry.find_farthest(@points, point => geometry.reach2(direction, point))]
+}
+
+// Returns the hull of both hulls' points together. A corner of both keeps this hull's tag.
+pub fn Hull2.merge(self, other: Hull2<Tag>) -> Hull2<Tag> {
+  claim every corner in result.corners {
+    any before in @corners + other.corners { identical(before, corner) }
+  }
+
+  wrap2(@corners + other.corners, @points + other.points)
+}

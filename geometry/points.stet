@@ -63,3 +63,31 @@ pub fn normal_of(a: Safe3, b: Safe3, c: Safe3) -> Point3 {
 pub fn are_in_line(a: Safe3, b: Safe3, c: Safe3) -> Bool {
   normal_of(a, b, c) == Point3 { x: 0, y: 0, z: 0 }
 }
+
+// Finds the point with the greatest reach. Of those that tie it chooses the least, which is always
+// a corner of their hull, and of equal points the first.
+pub fn find_farthest<P: Ordered>(points: [P], reach: pure fn(P) -> i128) -> Int? {
+  claim (result is none) == points.is_empty()
+  claim if result is some(found) {
+    0 <= found < points.size and every point in points {
+      reach(point) < reach(points[found])
+        or (reach(point) == reach(points[found]) and points[found] <= point)
+    }
+  }
+
+  if points.is_empty() { return none }
+  var best = 0, best_reach = reach(points[0])
+  for at, point in points {
+    invariant 0 <= best < points.size and best_reach == reach(points[best])
+    invariant every seen in points[..at] {
+      reach(seen) < best_reach or (reach(seen) == best_reach and points[best] <= seen)
+    }
+
+    this_reach = reach(point)
+    if this_reach > best_reach or (this_reach == best_reach and point < points[best]) {
+      (best, best_reach) = (at, this_reach)
+    }
+  }
+
+  best
+}

@@ -124,3 +124,30 @@ test "the search finds the right edge among many" {
     expect hull.locate(xy(middle.x, middle.y - 1)) == :outside
   }
 }
+
+test "the farthest corner comes with its tag, and a tie goes to the least" {
+  hull = tagged_hull2(numbered([xy(2, 2), xy(0, 2), xy(2, 0), xy(0, 0), xy(1, 1)]))
+  expect hull.farthest(xy(1, 1)) == Tagged { point: xy(2, 2), tag: 0 }
+  expect hull.farthest(xy(0, 1))?.tag == 1
+  expect hull.farthest(xy(0, 0))?.tag == 3
+  expect hull2([]).farthest(xy(1, 0)) is none
+}
+
+test "no input is farther than the farthest corner" (seed: Int, direction: Point2) {
+  var rng = random.new(seed)
+  for values in scales {
+    points = scatter(edit rng, 1 + rng.below(30), values)
+    best = points.sorted().min_by(p => -(i128(p.x) * direction.x + i128(p.y) * direction.y))
+    expect hull2(points).farthest(direction)?.point == best
+  }
+}
+
+test "merging gives the hull of both sets together, tags and all" (seed: Int) {
+  var rng = random.new(seed)
+  for values in scales {
+    items = numbered(scatter(edit rng, rng.below(20), values))
+    for cut in 0..=items.size {
+      expect tagged_hull2(items[..cut]).merge(tagged_hull2(items[cut..])) == tagged_hull2(items)
+    }
+  }
+}
