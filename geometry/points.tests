@@ -28,3 +28,10 @@ test "the longest direction doesn't overflow" {
   expect reach3(Point3 { x: least, y: least, z: least }, xyz(far, far, far))
     == i128(least) * far * 3
 }
+
+test "a plane knows which side a point is on" {
+  plane = Plane.through(xyz(far, 0, 0), xyz(0, far, 0), xyz(0, 0, far))
+  expect plane.is_below(xyz(far, 0, 1)) and not plane.holds(xyz(far, 0, 1))
+  expect not plane.is_below(xyz(far, -1, 1)) and plane.holds(xyz(far, -1, 1))
+  expect not plane.is_below(xyz(far, -1, 0)) and not plane.holds(xyz(far, -1, 0))
+}
