@@ -6,12 +6,16 @@
 pub module
 
 import ./geometry/outline
-import ./geometry/points as geometry { Safe2 }
+import ./geometry/points as geometry { Safe2, Safe3 }
+import ./geometry/surface
 
 // A hull's coordinates go from -max_coordinate to max_coordinate, which is 1,000,000,000.
 pub const max_coordinate = geometry.max_coordinate
 
 pub type Point2 = geometry.Point2
+pub type Point3 = geometry.Point3
+pub type Plane = geometry.Plane
+pub type Face = surface.Face
 
 // :inside, :on or :outside. A hull with no area, or in 3D no volume, has no inside.
 pub type Location = geometry.Location
@@ -109,4 +113,58 @@ pub fn Hull2.merge(self, other: Hull2<Tag>) -> Hull2<Tag> {
   }
 
   wrap2(@corners + other.corners, @points + other.points)
+}
+
+// A convex hull in space: nothing, a point, a segment, a flat polygon or a solid.
+pub type Hull3<Tag: Owned + Copy = ()> {
+  // They're in ascending order, by x, then y, then z.
+  pub readonly corners: List<Tagged<Point3, Tag>>,
+  // No two faces of a solid are in one plane. A flat polygon has two, back to back, and anything
+  // less has none.
+  pub readonly faces: List<Face>,
+  // The corners without their tags, which is what queries read.
+  points: List<Safe3>,
+}
+  claim @points.size == @corners.size
+  claim every at, corner in @corners { corner.point == @points[at] }
+
+Hull3 is Equal
+
+// Returns the hull of points that have no tags.
+pub fn hull3(points: [Point3]) -> Hull3 fails OutOfRange {
+  claim fails == points.any(point => not point.is_in_range())
+  claim if succeeds {
+    every corner in result.corners { points.has(corner.point) }
+  }
+
+  tagged_hull3(points.map(point => Tagged { point, tag: () }))
+}
+
+// Returns the hull of tagged points. A point that's repeated keeps its first tag.
+pub fn tagged_hull3<Tag: Owned + Copy>(items: [Tagged<Point3, Tag>]) -> Hull3<Tag>
+    fails OutOfRange {
+  claim fails == items.any(item => not item.point.is_in_range())
+  claim if succeeds {
+    every corner in result.corners {
+      any item in items { identical(item, corner) }
+    }
+  }
+
+  if items.find_where(item => not item.point.is_in_range()) is some(index) {
+    fail OutOfRange { index }
+  }
+
+  wrap3(items, items.map(item => item.point))
+}
+
+fn wrap3<Tag: Owned + Copy>(items: [Tagged<Point3, Tag>], points: [Safe3]) -> Hull3<Tag> {
+  proved require points.size == items.size
+  proved require every at, item in items { item.point == points[at] }
+
+  found = surface.of(points)
+  Hull3 {
+    corners: found.corners.map(at => items[at]),
+    points: found.corners.map(at => points[at]),
+    faces: take found.faces,
+  }
 }

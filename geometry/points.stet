@@ -68,14 +68,14 @@ pub fn are_in_line(a: Safe3, b: Safe3, c: Safe3) -> Bool {
 pub data Plane { normal: Point3, offset: i128 }
 
 // From above the plane, a, b and c go counterclockwise.
-pub fn Plane.through(a: Safe3, b: Safe3, c: Safe3) -> Plane {
+internal fn Plane.through(a: Safe3, b: Safe3, c: Safe3) -> Plane {
   normal = normal_of(a, b, c)
   Plane { normal, offset: reach3(normal, a) }
 }
 
-pub fn Plane.is_below(self, point: Safe3) -> Bool { reach3(@normal, point) > @offset }
+internal fn Plane.is_below(self, point: Safe3) -> Bool { reach3(@normal, point) > @offset }
 
-pub fn Plane.holds(self, point: Safe3) -> Bool { reach3(@normal, point) == @offset }
+internal fn Plane.holds(self, point: Safe3) -> Bool { reach3(@normal, point) == @offset }
 
 // Finds the point with the greatest reach. Of those that tie it chooses the least, which is always
 // a corner of their hull, and of equal points the first.

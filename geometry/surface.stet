@@ -1,8 +1,10 @@
-// Turns a mesh, which depends on the order in which its points were added, into the hull's true
-// corners and faces, which don't.
+// The corners and faces of a hull in three dimensions, written in a way that depends only on its
+// shape.
 
-import ./mesh { Mesh, Side, next }
-import ./points { Plane, are_in_line }
+import ./mesh { Mesh, Side, Site, next }
+import ./outline
+import ./points { Plane, Point2, Point3, Safe2, Safe3, are_in_line, normal_of }
+import ./span
 
 // A convex polygon on the surface of a hull.
 pub data Face {
@@ -17,20 +19,51 @@ pub data Face {
 // of their lists of corners.
 pub data Surface { corners: List<Int>, faces: List<Face> }
 
-pub fn of_mesh(mesh: Mesh) -> Surface {
+// Of equal points, it chooses the first.
+pub fn of(points: [Safe3]) -> Surface {
+  match span.of(points) {
+    :nothing => Surface { corners: [], faces: [] }
+    :point(a) => Surface { corners: [a], faces: [] }
+    :line(a, b) => Surface { corners: [a, b], faces: [] }
+    :plane(a, b, c) => of_polygon(points, normal_of(points[a], points[b], points[c]))
+    :space(a, b, c, d) => of_mesh(mesh.wrap(points, [a, b, c, d]))
+  }
+}
+
+// A flat polygon has two faces, back to back.
+fn of_polygon(points: [Safe3], normal: Point3) -> Surface {
+  indexes = outline.corner_indexes(points.map(point => shadow(point, normal)))
+  front = List.filled_by(indexes.size, vertex => vertex)
+  of_rings(indexes.map(index => Site { point: points[index], index }), [front, front.reversed()])
+}
+
+// Drops a coordinate, along an axis that crosses the plane with this normal. The points of that
+// plane stay distinct, and keep their outline.
+fn shadow(point: Safe3, normal: Point3) -> Safe2 {
+  if normal.z != 0 { return Point2 { x: point.x, y: point.y } }
+  if normal.y != 0 { return Point2 { x: point.x, y: point.z } }
+  Point2 { x: point.y, y: point.z }
+}
+
+fn of_mesh(mesh: Mesh) -> Surface {
   var rings = trace_rings(mesh)
-  var is_corner = List.filled(mesh.vertices.size, false)
-  for edit ring in rings {
-    drop_straight_vertices(edit ring, mesh)
+  for edit ring in rings { drop_straight_vertices(edit ring, mesh) }
+  of_rings(mesh.vertices, rings)
+}
+
+// Each ring lists the vertices at one face's corners. A vertex that's in none is left out.
+fn of_rings(vertices: [Site], take rings: List<List<Int>>) -> Surface {
+  var is_corner = List.filled(vertices.size, false)
+  for ring in rings {
     for vertex in ring { is_corner[vertex] = true }
   }
 
-  var corners = List.filled_by(mesh.vertices.size, vertex => vertex)
+  var corners = List.filled_by(vertices.size, vertex => vertex)
   corners.retain(vertex => is_corner[vertex])
-  corners.sort_by(vertex => mesh.vertices[vertex].point)
-  var ranks = List.filled(mesh.vertices.size, 0)
+  corners.sort_by(vertex => vertices[vertex].point)
+  var ranks = List.filled(vertices.size, 0)
   for rank, vertex in corners { ranks[vertex] = rank }
-  sites = corners.map(vertex => mesh.vertices[vertex])
+  sites = corners.map(vertex => vertices[vertex])
 
   for edit ring in rings {
     for edit vertex in ring { vertex = ranks[vertex] }

@@ -1,5 +1,3 @@
-import ./points { Point3, Safe3 }
-
 fn xyz(x: Int, y: Int, z: Int) -> Safe3 { Point3 { x, y, z } }
 
 test "a cube has eight corners and six square faces, whichever points the mesh started from" {

@@ -1,0 +1,136 @@
+import convex { Hull3, OutOfRange, Point3, Tagged, hull3, max_coordinate, tagged_hull3 }
+import random
+import ./model3 as model
+
+const far = max_coordinate
+
+fn xyz(x: Int, y: Int, z: Int) -> Point3 { Point3 { x, y, z } }
+
+// How a test's points are spread. Most of these make points repeat, line up or share a plane, and
+// the extremes make them only just fail to.
+type Spread = tight | loose | extremes | anywhere | flat | straight
+
+fn scatter(edit rng: random.Rng, count: Int, spread: Spread) -> List<Point3> {
+  u = near_origin(edit rng, 1)
+  v = near_origin(edit rng, 2)
+  List.filled_by(count, _ => {
+    s = rng.between(-2, 2)
+    t = rng.between(-2, 2)
+    match spread {
+      :tight => near_origin(edit rng, 1)
+      :loose => near_origin(edit rng, 3)
+      :extremes => xyz(extreme(edit rng), extreme(edit rng), extreme(edit rng))
+      :anywhere => near_origin(edit rng, far)
+      :flat => xyz(s * u.x + t * v.x, s * u.y + t * v.y, 1 + s * u.z + t * v.z)
+      :straight => xyz(s * v.x, 1 + s * v.y, s * v.z)
+    }
+  })
+}
+
+fn near_origin(edit rng: random.Rng, limit: Int) -> Point3 {
+  xyz(rng.between(-limit, limit), rng.between(-limit, limit), rng.between(-limit, limit))
+}
+
+fn extreme(edit rng: random.Rng) -> Int { [-far, 1 - far, 0, far - 1, far][rng.below(5)] }
+
+fn cube(side: Int) -> List<Point3> {
+  List.filled_by(side * side * side, i => xyz(i / side / side, i / side % side, i % side))
+}
+
+fn corners_of(points: [Point3]) -> List<Point3> {
+  hull3(points).corners.map(corner => corner.point)
+}
+
+fn numbered(points: [Point3]) -> List<Tagged<Point3, Int>> {
+  List.filled_by(points.size, at => Tagged { point: points[at], tag: at })
+}
+
+fn check_against_model(points: [Point3]) {
+  hull = tagged_hull3(numbered(points))
+  corners = hull.corners.map(corner => corner.point)
+  expect corners == model.corners(points)
+  expect hull.corners.all(corner => points.find(corner.point) == corner.tag)
+
+  faces = model.faces(corners)
+  expect Set.of(hull.faces.map(face => face.corners.map(at => corners[at]).sorted())) == faces
+  expect hull.faces.size == if faces.size == 1 { 2 } else { faces.size }
+  check_faces(hull, points)
+}
+
+// Each face is a convex polygon that faces away from all the points, and together they're closed.
+fn check_faces(hull: Hull3<Int>, points: [Point3]) {
+  var edges = Set<(Int, Int)>()
+  for face in hull.faces {
+    ring = face.corners.map(at => hull.corners[at].point)
+    normal = face.plane.normal
+    above =
+      xyz(ring[0].x + normal.x.sign(), ring[0].y + normal.y.sign(), ring[0].z + normal.z.sign())
+    expect face.corners.first() == face.corners.min()
+    for i, a in ring {
+      j = (i + 1) % ring.size
+      expect ring.all(c => c == a or c == ring[j] or model.volume(a, ring[j], c, above) > 0)
+      expect not edges.has((face.corners[i], face.corners[j]))
+      edges.add((face.corners[i], face.corners[j]))
+    }
+
+    for p in points {
+      height =
+        i128(normal.x) * p.x + i128(normal.y) * p.y + i128(normal.z) * p.z - face.plane.offset
+      expect height <= 0 and height == model.volume(ring[0], ring[1], ring[2], p)
+    }
+  }
+
+  expect edges.all(((a, b)) => edges.has((b, a)))
+  expect hull.faces.is_empty() or hull.corners.size - edges.size / 2 + hull.faces.size == 2
+}
+
+test "a hull may be empty, a point or a segment" {
+  expect corners_of([]).is_empty()
+  expect corners_of([xyz(4, 5, 6), xyz(4, 5, 6)]) == [xyz(4, 5, 6)]
+  expect corners_of([xyz(0, 1, 1), xyz(0, 3, 3), xyz(0, 0, 0)]) == [xyz(0, 0, 0), xyz(0, 3, 3)]
+}
+
+test "a flat polygon has two faces, back to back" {
+  hull = hull3([xyz(0, 0, 7), xyz(2, 2, 7), xyz(1, 1, 7), xyz(0, 2, 7), xyz(2, 0, 7)])
+  expect hull.faces.map(face => face.corners) == [[0, 1, 3, 2], [0, 2, 3, 1]]
+  expect hull.faces.map(face => face.plane.normal) == [xyz(0, 0, -4), xyz(0, 0, 4)]
+}
+
+test "every part of a small grid has the model's corners and faces" {
+  grid = cube(3).filter(p => p.x < 2 and p.y < 2 and (p.z < 2 or p.x == p.y))
+  for mask in 0..1 << grid.size {
+    cells = List.filled_by(grid.size, cell => cell).filter(cell => ((mask >> cell) & 1) == 1)
+    check_against_model(cells.map(cell => grid[cell]))
+  }
+}
+
+test "scattered points have the model's corners and faces" (seed: Int) {
+  var rng = random.new(seed)
+  for spread in Spread.all {
+    check_against_model(scatter(edit rng, rng.below(13), spread))
+  }
+}
+
+test "a larger cloud is closed in by convex faces" (seed: Int) {
+  var rng = random.new(seed)
+  for spread in Spread.all {
+    points = scatter(edit rng, rng.below(150), spread)
+    check_faces(tagged_hull3(numbered(points)), points)
+  }
+}
+
+test "input order never changes the shape" (seed: Int) {
+  var rng = random.new(seed)
+  for spread in Spread.all {
+    var points = scatter(edit rng, rng.below(100), spread)
+    before = hull3(points)
+    rng.shuffle(edit points)
+    expect hull3(points) == before
+  }
+}
+
+test "a coordinate beyond the limit is refused" {
+  bad = each(far + 1, -far - 1, Int.max_value(), Int.min_value())
+  point = each(xyz(bad, 0, 0), xyz(0, bad, 0), xyz(0, 0, bad))
+  expect hull3([xyz(far, -far, far), point, point]) fails OutOfRange { index: 1 }
+}
