@@ -168,3 +168,11 @@ fn wrap3<Tag: Owned + Copy>(items: [Tagged<Point3, Tag>], points: [Safe3]) -> Hu
     faces: take found.faces,
   }
 }
+
+// Says where any point is, even one beyond the limit. It may look at every face.
+pub fn Hull3.locate(self, point: Point3) -> Location {
+  if point.is_in_range() { surface.locate(@points, @faces, point) } else { :outside }
+}
+
+// Whether a point is inside or on the hull.
+pub fn Hull3.contains(self, point: Point3) -> Bool { @locate(point) != :outside }

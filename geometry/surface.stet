@@ -3,7 +3,9 @@
 
 import ./mesh { Mesh, Side, Site, next }
 import ./outline
-import ./points { Plane, Point2, Point3, Safe2, Safe3, are_in_line, normal_of }
+import ./points {
+  Location, Plane, Point2, Point3, Safe2, Safe3, are_in_line, normal_of, reach3, turn,
+}
 import ./span
 
 // A convex polygon on the surface of a hull.
@@ -139,4 +141,44 @@ fn drop_straight_vertices(edit ring: List<Int>, mesh: Mesh) {
   }
 
   ring = kept
+}
+
+pub fn locate(corners: [Safe3], faces: [Face], point: Safe3) -> Location {
+  if faces.size > 2 { return locate_in_solid(faces, point) }
+  is_on = match corners {
+    [] => false
+    [only] => point == only
+    [start, end] => are_in_line(start, end, point) and start <= point <= end
+    else => is_on_face(corners, faces[0], point)
+  }
+
+  if is_on { :on } else { :outside }
+}
+
+fn locate_in_solid(faces: [Face], point: Safe3) -> Location {
+  var touches = false
+  for face in faces {
+    reach = reach3(face.plane.normal, point)
+    if reach > face.plane.offset { return :outside }
+    if reach == face.plane.offset { touches = true }
+  }
+
+  if touches { :on } else { :inside }
+}
+
+// The face's shadow may go either way round, but only a point outside it is to the left of one edge
+// and to the right of another.
+fn is_on_face(corners: [Safe3], face: Face, point: Safe3) -> Bool {
+  if not face.plane.holds(point) { return false }
+  normal = face.plane.normal
+  var start = shadow(corners[face.corners[face.corners.size - 1]], normal)
+  var is_left = false, is_right = false
+  for corner in face.corners {
+    end = shadow(corners[corner], normal)
+    side = turn(start, end, shadow(point, normal))
+    if side > 0 { is_left = true } else if side < 0 { is_right = true }
+    start = end
+  }
+
+  not (is_left and is_right)
 }

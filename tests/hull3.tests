@@ -134,3 +134,46 @@ test "a coordinate beyond the limit is refused" {
   point = each(xyz(bad, 0, 0), xyz(0, bad, 0), xyz(0, 0, bad))
   expect hull3([xyz(far, -far, far), point, point]) fails OutOfRange { index: 1 }
 }
+
+test "a point is inside, on or outside a cube" {
+  hull = hull3(cube(3))
+  expect hull.locate(xyz(1, 1, 1)) == :inside and hull.contains(xyz(1, 1, 1))
+  expect cube(3).count(point => hull.locate(point) == :on) == 26
+  expect hull.locate(xyz(3, 2, 2)) == :outside and not hull.contains(xyz(3, 2, 2))
+}
+
+test "a flat polygon has no inside" {
+  hull = hull3([xyz(0, 0, 0), xyz(4, 0, 4), xyz(0, 4, 0)])
+  expect hull.locate(xyz(1, 1, 1)) == :on
+  expect hull.locate(xyz(1, 1, 2)) == :outside and hull.locate(xyz(3, 3, 3)) == :outside
+}
+
+test "the thinnest and widest of solids isn't taken for a flat one" {
+  base = [xyz(-far, -far, 0), xyz(far, -far, 0), xyz(0, far, 0)]
+  hull = hull3(base + [xyz(0, 0, 2)])
+  expect hull.locate(xyz(1, 0, 1)) == :inside and hull.locate(xyz(1, 0, 0)) == :on
+  expect hull.locate(xyz(1, 0, 2)) == :outside
+}
+
+test "a point beyond the limit is outside the largest hull" {
+  hull = hull3(cube(3).map(p => xyz((p.x - 1) * far, (p.y - 1) * far, (p.z - 1) * far)))
+  bad = each(far + 1, -far - 1, Int.max_value(), Int.min_value())
+  expect hull.locate(each(xyz(bad, 0, 0), xyz(0, bad, 0), xyz(0, 0, bad))) == :outside
+}
+
+test "points are located as in the model, and no input is outside" (seed: Int) {
+  var rng = random.new(seed)
+  for spread in Spread.all {
+    // The last points are spread as the inputs are, so many share their line or their plane.
+    count = rng.below(9)
+    points = scatter(edit rng, count + 8, spread)
+    hull = hull3(points[..count])
+    expect points[..count].all(point => hull.contains(point))
+
+    corners = model.corners(points[..count])
+    faces = model.faces(corners)
+    for point in points + scatter(edit rng, 4, :tight) {
+      expect hull.locate(point) == model.locate(corners, faces, point)
+    }
+  }
+}

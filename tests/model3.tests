@@ -1,7 +1,7 @@
 // What the spec says of hulls in space, worked out by brute force. It uses none of the package's
 // arithmetic.
 
-import convex { Point2, Point3 }
+import convex { Location, Point2, Point3 }
 import ./model2
 
 // Six times a tetrahedron's volume. It's positive if a, b and c go counterclockwise as seen from d.
@@ -74,4 +74,11 @@ pub fn faces(corners: [Point3]) -> Set<List<Point3>> {
   }
 
   found
+}
+
+// A point of the hull is inside it unless it's in the hull of one face's corners. Without a volume,
+// there's no inside.
+pub fn locate(corners: [Point3], faces: Set<List<Point3>>, p: Point3) -> Location {
+  if not holds(corners, p) { return :outside }
+  if faces.size <= 1 or faces.any(face => holds(face, p)) { :on } else { :inside }
 }
