@@ -176,3 +176,32 @@ pub fn Hull3.locate(self, point: Point3) -> Location {
 
 // Whether a point is inside or on the hull.
 pub fn Hull3.contains(self, point: Point3) -> Bool { @locate(point) != :outside }
+
+// Returns the corner that's farthest in a direction, or none if the hull is empty. The direction
+// can have any length. Of corners that tie, it returns the least, by x, then y, then z.
+pub fn Hull3.farthest(self, direction: Point3) -> Tagged<Point3, Tag>? {
+  claim (result is none) == @corners.is_empty()
+  claim if result is some(best) {
+    any corner in @corners { identical(corner, best) }
+  }
+
+  claim if result is some(best) {
+    every corner in @corners {
+      lead = direction.x * (best.point.x - corner.point.x)
+        + direction.y * (best.point.y - corner.point.y)
+        + direction.z * (best.point.z - corner.point.z)
+      lead > 0 or (lead == 0 and best.point <= corner.point)
+    }
+  }
+
+  @corners[try geometry.find_farthest(@points, point => geometry.reach3(direction, point))]
+}
+
+// Returns the hull of both hulls' points together. A corner of both keeps this hull's tag.
+pub fn Hull3.merge(self, other: Hull3<Tag>) -> Hull3<Tag> {
+  claim every corner in result.corners {
+    any before in @corners + other.corners { identical(before, corner) }
+  }
+
+  wrap3(@corners + other.corners, @points + other.points)
+}

@@ -177,3 +177,38 @@ test "points are located as in the model, and no input is outside" (seed: Int) {
     }
   }
 }
+
+test "the farthest corner comes with its tag, and a tie goes to the least" {
+  hull = tagged_hull3(numbered(cube(3)))
+  expect hull.farthest(xyz(1, 1, 1)) == Tagged { point: xyz(2, 2, 2), tag: 26 }
+  expect hull.farthest(xyz(0, 1, 0))?.point == xyz(0, 2, 0)
+  expect hull.farthest(xyz(0, 0, 0))?.point == xyz(0, 0, 0)
+  expect hull3([]).farthest(xyz(1, 0, 0)) is none
+}
+
+test "no input is farther than the farthest corner" (seed: Int, direction: Point3) {
+  var rng = random.new(seed)
+  for spread in Spread.all {
+    points = scatter(edit rng, 1 + rng.below(40), spread)
+    best = points.sorted()
+      .min_by(p => -(i128(p.x) * direction.x + i128(p.y) * direction.y + i128(p.z) * direction.z))
+    expect hull3(points).farthest(direction)?.point == best
+  }
+}
+
+test "merging gives the hull of both sets together, tags and all" (seed: Int) {
+  var rng = random.new(seed)
+  for spread in Spread.all {
+    first = scatter(edit rng, rng.below(20), spread)
+    second = scatter(edit rng, rng.below(20), Spread.all[rng.below(Spread.all.size)])
+    items = numbered(first + second)
+    merged = tagged_hull3(items[..first.size]).merge(tagged_hull3(items[first.size..]))
+    expect merged == tagged_hull3(items)
+  }
+}
+
+test "a tag can own memory" {
+  red = tagged_hull3([Tagged { point: xyz(0, 0, 0), tag: Text("red") }])
+  blue = tagged_hull3([Tagged { point: xyz(0, 0, 9), tag: Text("blue") }])
+  expect red.merge(blue).farthest(xyz(0, 0, 1))?.tag == "blue"
+}
