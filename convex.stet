@@ -23,6 +23,16 @@ pub type Location = geometry.Location
 // A point with the caller's own data. A hull that was built without tags has () for each.
 pub data Tagged<Point, Tag> { point: Point, tag: Tag }
 
+// Only a hull in 3D can be a solid.
+pub type Shape = empty | point | segment | polygon | solid
+
+table flat_shape(corner_count: Size) -> Shape {
+  0    => :empty
+  1    => :point
+  2    => :segment
+  else => :polygon
+}
+
 // The point at this position in the input is the first with a coordinate beyond the limit.
 pub data OutOfRange { index: Int }
 
@@ -78,6 +88,8 @@ fn wrap2<Tag: Owned + Copy>(items: [Tagged<Point2, Tag>], points: [Safe2]) -> Hu
   indexes = outline.corner_indexes(points)
   Hull2 { corners: indexes.map(at => items[at]), points: indexes.map(at => points[at]) }
 }
+
+pub fn Hull2.shape(self) -> Shape { flat_shape(@corners.size) }
 
 // Says where any point is, even one beyond the limit. It takes logarithmic time.
 pub fn Hull2.locate(self, point: Point2) -> Location {
@@ -167,6 +179,23 @@ fn wrap3<Tag: Owned + Copy>(items: [Tagged<Point3, Tag>], points: [Safe3]) -> Hu
     points: found.corners.map(at => points[at]),
     faces: take found.faces,
   }
+}
+
+pub fn Hull3.shape(self) -> Shape {
+  if @faces.size > 2 { :solid } else { flat_shape(@corners.size) }
+}
+
+// Cuts the faces into triangles, for drawing. Like a face, each is positions in the corners that go
+// counterclockwise as seen from outside.
+pub fn Hull3.triangles(self) -> List<[Int; 3]> {
+  var triangles = List<[Int; 3]>()
+  for face in @faces {
+    for at in 2..face.corners.size {
+      triangles.push([face.corners[0], face.corners[at - 1], face.corners[at]])
+    }
+  }
+
+  triangles
 }
 
 // Says where any point is, even one beyond the limit. It may look at every face.

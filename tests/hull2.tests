@@ -151,3 +151,9 @@ test "merging gives the hull of both sets together, tags and all" (seed: Int) {
     }
   }
 }
+
+test "a hull says what shape it is" {
+  points = [xy(0, 0), xy(2, 0), xy(1, 0), xy(0, 1)]
+  expect [0, 1, 2, 3, 4].map(count => hull2(points[..count]).shape())
+    == [:empty, :point, :segment, :segment, :polygon]
+}

@@ -212,3 +212,20 @@ test "a tag can own memory" {
   blue = tagged_hull3([Tagged { point: xyz(0, 0, 9), tag: Text("blue") }])
   expect red.merge(blue).farthest(xyz(0, 0, 1))?.tag == "blue"
 }
+
+test "a hull says what shape it is" {
+  points = [xyz(0, 0, 0), xyz(2, 0, 0), xyz(0, 2, 0), xyz(2, 2, 0), xyz(0, 0, 1)]
+  expect [0, 1, 2, 3, 4, 5].map(count => hull3(points[..count]).shape())
+    == [:empty, :point, :segment, :polygon, :polygon, :solid]
+}
+
+test "a cube's twelve triangles face outward and enclose its volume" {
+  hull = hull3(cube(4))
+  triangles = hull.triangles()
+  volumes = triangles.map(triangle => {
+    [a, b, c] = triangle
+    -model.volume(hull.corners[a].point, hull.corners[b].point, hull.corners[c].point, xyz(1, 1, 2))
+  })
+
+  expect triangles.size == 12 and volumes.all(volume => volume > 0) and volumes.sum() == 6 * 27
+}
