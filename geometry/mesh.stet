@@ -48,9 +48,12 @@ pub fn wrap(points: [Safe3], seed: [Int; 4]) -> Mesh {
   for index, point in points { builder.assign(Site { point, index }) }
   builder.queue_fresh()
 
-  while builder.pending.pop() is some(triangle) { builder.raise(triangle) }
+  while builder.pending.pop_front() is some(triangle) { builder.raise(triangle) }
   Mesh { vertices: take builder.vertices, triangles: take builder.triangles }
 }
+
+// This was chosen by timing spheres and cylinders. It doesn't affect the result.
+const few_points = 64
 
 // A side of a removed triangle whose neighbor stays.
 data HorizonEdge { start: Int, end: Int, neighbor: Int }
@@ -58,8 +61,8 @@ data HorizonEdge { start: Int, end: Int, neighbor: Int }
 type Builder {
   vertices: List<Site>,
   triangles: List<Triangle> = [],
-  vacant: List<Int> = [],   // Removed triangles, whose places can be used again.
-  pending: List<Int> = [],  // It has every triangle with points outside, and may have others.
+  vacant: List<Int> = [],         // Removed triangles, whose places can be used again.
+  pending: Deque<Int> = Deque(),  // It has every triangle with points outside, and may have others.
   // The rest describe the step that's under way, and are kept here to reuse their memory.
   visible: List<Int> = [],
   horizon: List<HorizonEdge> = [],
@@ -153,9 +156,17 @@ fn Builder.assign(edit self, site: Site) {
   }
 }
 
+// Triangles with many points outside wait their turn, so that the hull grows evenly. Finishing one
+// area first would leave long fans of triangles to be rebuilt again and again, which takes
+// quadratic time on a cylinder. Those with few go next, while their neighbors are in the cache.
 fn Builder.queue_fresh(edit self) {
   for triangle in @fresh {
-    if not @triangles[triangle].outside.is_empty() { @pending.push(triangle) }
+    count = @triangles[triangle].outside.size
+    if count > few_points {
+      @pending.push_back(triangle)
+    } else if count > 0 {
+      @pending.push_front(triangle)
+    }
   }
 
   @fresh.clear()
