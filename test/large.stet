@@ -1,0 +1,66 @@
+// Builds each of the benchmark's hulls from a large input, and checks what can be checked quickly.
+
+import convex { Hull3, Point2, Point3 }
+import ../bench/clouds { Cloud2, Cloud3 }
+
+const count = 200_000
+
+data Broken { rule: Text }
+
+fn main() {
+  for cloud in Cloud2.all {
+    Console.print("2D {cloud}")
+    check2(clouds.points2(cloud, count))
+  }
+
+  for cloud in Cloud3.all {
+    Console.print("3D {cloud}")
+    check3(clouds.points3(cloud, count))
+  }
+
+  bowl = convex.hull3(clouds.points3(:bowl, count))
+  verify(bowl.corners.size == count, "every point of a paraboloid is a corner")
+}
+
+fn verify(holds: Bool, rule: Str) {
+  if not holds { fail Broken { rule } }
+}
+
+fn check2(points: [Point2]) {
+  hull = convex.hull2(points)
+  verify(points.all(point => hull.contains(point)), "every input is contained")
+  merged = convex.hull2(points[count / 2..]).merge(convex.hull2(points[..count / 2]))
+  verify(merged == hull, "the halves merge into the whole")
+}
+
+fn check3(points: [Point3]) {
+  hull = convex.hull3(points)
+  for at in 0..count by count / 100 { verify(hull.contains(points[at]), "inputs are contained") }
+  if hull.shape() == :solid { check_edges(hull) }
+  merged = convex.hull3(points[count / 2..]).merge(convex.hull3(points[..count / 2]))
+  verify(merged == hull, "the halves merge into the whole")
+}
+
+// Each edge has a face on its other side, where the surface bends inward.
+fn check_edges(hull: Hull3) {
+  var corner_after = Map<(Int, Int), Int>()
+  for face in hull.faces {
+    ring = face.corners
+    for at, start in ring {
+      corner_after[(start, ring[(at + 1) % ring.size])] = ring[(at + 2) % ring.size]
+    }
+  }
+
+  for face in hull.faces {
+    normal = face.plane.normal
+    for at, start in face.corners {
+      end = face.corners[(at + 1) % face.corners.size]
+      beyond = corner_after.get((end, start)) else fail Broken { rule: "the surface is closed" }
+      p = hull.corners[beyond].point
+      reach = i128(normal.x) * p.x + i128(normal.y) * p.y + i128(normal.z) * p.z
+      verify(reach < face.plane.offset, "the surface is convex")
+    }
+  }
+
+  verify(hull.corners.size - corner_after.size / 2 + hull.faces.size == 2, "Euler's formula holds")
+}
