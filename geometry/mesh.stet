@@ -52,9 +52,6 @@ pub fn wrap(points: [Safe3], seed: [Int; 4]) -> Mesh {
   Mesh { vertices: take builder.vertices, triangles: take builder.triangles }
 }
 
-// This was chosen by timing spheres and cylinders. It doesn't affect the result.
-const few_points = 64
-
 // A side of a removed triangle whose neighbor stays.
 data HorizonEdge { start: Int, end: Int, neighbor: Int }
 
@@ -156,17 +153,12 @@ fn Builder.assign(edit self, site: Site) {
   }
 }
 
-// Triangles with many points outside wait their turn, so that the hull grows evenly. Finishing one
-// area first would leave long fans of triangles to be rebuilt again and again, which takes
-// quadratic time on a cylinder. Those with few go next, while their neighbors are in the cache.
+// Each triangle waits its turn, so that the hull grows evenly. Finishing one area first is kinder
+// to the cache, but leaves long fans of triangles to be rebuilt again and again, which takes
+// quadratic time on a cylinder.
 fn Builder.queue_fresh(edit self) {
   for triangle in @fresh {
-    count = @triangles[triangle].outside.size
-    if count > few_points {
-      @pending.push_back(triangle)
-    } else if count > 0 {
-      @pending.push_front(triangle)
-    }
+    if not @triangles[triangle].outside.is_empty() { @pending.push_back(triangle) }
   }
 
   @fresh.clear()
