@@ -1,4 +1,3 @@
-import arrays
 import random
 import ./points { Point3, are_in_line, max_coordinate }
 import ./span
@@ -11,7 +10,7 @@ fn check_mesh(points: [Safe3]) {
     if triangle.is_removed { continue }
     count += 1
     used.extend(triangle.vertices)
-    [p, q, r] = arrays.map(triangle.vertices, vertex => mesh.vertices[vertex].point)
+    [p, q, r] = triangle.vertices.map(vertex => mesh.vertices[vertex].point) else never
     expect not are_in_line(p, q, r) and triangle.plane == Plane.through(p, q, r)
     expect triangle.outside.is_empty() and not points.any(point => triangle.plane.is_below(point))
     for side in 0..3 {
