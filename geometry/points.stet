@@ -17,10 +17,14 @@ Point3 is Ordered
 pub type Location = inside | on | outside
 
 pub fn Point2.is_in_range(self) -> Bool {
+  claim result == every coordinate in [@x, @y] { -1_000_000_000 <= coordinate <= 1_000_000_000 }
+
   -max_coordinate <= @x <= max_coordinate and -max_coordinate <= @y <= max_coordinate
 }
 
 pub fn Point3.is_in_range(self) -> Bool {
+  claim result == every coordinate in [@x, @y, @z] { -1_000_000_000 <= coordinate <= 1_000_000_000 }
+
   -max_coordinate <= @x <= max_coordinate
     and -max_coordinate <= @y <= max_coordinate
     and -max_coordinate <= @z <= max_coordinate

@@ -1,5 +1,7 @@
 // Finds out how many dimensions a set of points fills, which decides how its hull is built.
 
+must only panic explicitly
+
 import ./points { Plane, Safe3, are_in_line, find_farthest, normal_of, reach3 }
 
 // Each case has the positions of just enough points to show it. Of equal points, it has the first.
