@@ -6,3 +6,7 @@ import ./convex { Hull2, Hull3, Point2, Point3, Tagged }
 pub fn numbered_hull2(items: [Tagged<Point2, Int>]) -> Hull2<Int> { convex.tagged_hull2(items) }
 
 pub fn numbered_hull3(items: [Tagged<Point3, Int>]) -> Hull3<Int> { convex.tagged_hull3(items) }
+
+pub fn merged2(a: Hull2<Int>, b: Hull2<Int>) -> Hull2<Int> { a.merge(b) }
+
+pub fn merged3(a: Hull3<Int>, b: Hull3<Int>) -> Hull3<Int> { a.merge(b) }
