@@ -12,3 +12,9 @@
 5. "Inside", "on" and "outside" are exact, even one unit from a face and even when the hull is flat.
 6. No point of mine is farther in a direction than the corner that I'm given.
 7. A coordinate that's too large is refused, and no other is. Nothing ever overflows.
+
+## Other rules
+- A zero direction makes every corner tie, so `farthest` returns the least.
+- A face's corners start with its least, and faces are sorted by their lists of corners.
+- A face's normal is the cross product at its first three corners, and isn't reduced.
+- In 3D, an empty hull, a point and a segment have no faces and no triangles.

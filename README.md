@@ -1,2 +1,86 @@
 # convex
-Exact convex hulls of integer points in two or three dimensions, as a Stet package.
+Exact convex hulls of integer points in two or three dimensions, as a Stet package. It uses quickhull with no floats and no tolerances. Points may repeat, line up or share a plane, and a hull may be empty, a point, a segment, a flat polygon or a solid.
+
+Add it to your project with `stet add PATH/TO/THIS/FOLDER geometry/convex`, and then:
+
+```stet
+import geometry/convex { Point2, Point3, Tagged }
+
+fn main() {
+  triangle = convex.hull2([
+    Point2 { x: 0, y: 0 },
+    Point2 { x: 4, y: 0 },
+    Point2 { x: 0, y: 4 },
+    Point2 { x: 1, y: 1 },
+  ])
+
+  Console.print("{triangle.corners.size}")  // 3
+  Console.print("{triangle.locate(Point2 { x: 2, y: 2 })}")  // on
+
+  // A point can carry a tag of your own type, which stays with it if it's a corner.
+  floor = convex.tagged_hull3([
+    Tagged { point: Point3 { x: 0, y: 0, z: 0 }, tag: Text("door") },
+    Tagged { point: Point3 { x: 9, y: 0, z: 0 }, tag: Text("left") },
+    Tagged { point: Point3 { x: 0, y: 9, z: 0 }, tag: Text("right") },
+  ])
+
+  pole = convex.tagged_hull3([Tagged { point: Point3 { x: 2, y: 2, z: 5 }, tag: Text("top") }])
+  tent = floor.merge(pole)
+  Console.print("{floor.shape()}, then {tent.shape()}")  // polygon, then solid
+  if tent.farthest(Point3 { x: 0, y: 0, z: 1 }) is some(corner) { Console.print(corner.tag) }  // top
+}
+```
+
+demo/main.stet is a longer example, with a printer's colours and a game's collision shape.
+
+## Calls
+| Call | What it gives |
+|-|-|
+| `hull2(points)`, `hull3(points)` | A `Hull2` or a `Hull3`. It fails with `OutOfRange { index }` if a coordinate is beyond ±1,000,000,000 (`max_coordinate`). |
+| `tagged_hull2(items)`, `tagged_hull3(items)` | The same, from `Tagged { point, tag }` items. A repeated point keeps its first tag. |
+| `hull.corners` | The corners, with their tags. In 2D they go counterclockwise (with y up) from the least. In 3D they're sorted by x, then y, then z. |
+| `hull.shape()` | `:empty`, `:point`, `:segment`, `:polygon` or `:solid`. |
+| `hull.locate(point)` | `:inside`, `:on` or `:outside`, for any point at all. Only a polygon in 2D and a solid in 3D have an inside. |
+| `hull.contains(point)` | Whether the point is inside or on the hull. |
+| `hull.farthest(direction)` | The farthest corner, or none if the hull is empty. The direction can have any length. A tie goes to the least corner, by x, then y, then z. |
+| `hull.merge(other)` | The hull of both. A corner of both keeps `hull`'s tag. |
+| `hull.faces` (3D) | Whole convex polygons, so a cube has six. A flat polygon has two, back to back. |
+| `hull.triangles()` (3D) | The faces cut into triangles, for drawing. |
+
+A face's `corners`, like a triangle's, are positions in `hull.corners` that go counterclockwise as seen from outside. Its `plane` has an outward integer `normal`, which isn't of unit length, and an `offset`. Every point `p` of the hull has `normal · p <= offset`. That product needs an i128.
+
+Two hulls are `==` exactly when they have the same shape and tags.
+
+## Speed
+These times are from bench/main.stet, for a million points on one core. Sorting the same points takes about 60 ms.
+
+| Points | Corners | Time |
+|-|-:|-:|
+| 2D, filling a disk | 329 | 30 ms |
+| 2D, on a circle | 258,764 | 120 ms |
+| 3D, filling a cube | 285 | 100 ms |
+| 3D, filling a ball | 4,454 | 190 ms |
+| 3D, on the rims of a cylinder | 419,988 | 1.2 s |
+| 3D, on a sphere | 1,000,000 | 3.9 s |
+
+In 3D the worst case is quadratic. The slowest input that was tried is two interlocked circles at right angles, where 200,000 points took 3 s. Building a solid needs about 700 bytes for each corner.
+
+`locate` takes logarithmic time in 2D, and may look at every face in 3D. `farthest` looks at every corner.
+
+## What's proved
+- A hull is refused exactly when some coordinate is beyond ±1,000,000,000.
+- The cross and dot products behind every decision can't overflow, for any accepted points and any direction.
+- Every corner is one of your points, with a tag that you gave that point. Every corner of a merged hull is a corner of one of the two.
+- `farthest` returns a corner unless there are none. No other corner is farther, and ties go to the least.
+
+The proofs about tags are checked with Int tags.
+
+## What's only tested
+Quickhull itself isn't proved. These are tested on repeated, collinear, coplanar and extreme points, against brute-force models (tests/) where there's an answer to compare:
+- Every input is inside or on its hull, and the corners are exactly the points that can't be dropped.
+- The faces are the right ones, convex, facing outward and closed.
+- `locate` is right, and no input is farther than `farthest`'s corner.
+- Input order doesn't change the hull, and merging gives the hull of both sets.
+- A repeated point keeps its first tag, and `OutOfRange` names the first bad point.
+
+test/large.stet checks hulls of 200,000 points. The indexes inside the algorithms are checked at run time, so a bad one would panic.
