@@ -37,6 +37,10 @@ fn cube(side: Int) -> List<Point3> {
   List.filled_by(side * side * side, i => xyz(i / side / side, i / side % side, i % side))
 }
 
+fn step_along(normal: Point3, p: Point3) -> Point3 {
+  xyz(p.x + normal.x.sign(), p.y + normal.y.sign(), p.z + normal.z.sign())
+}
+
 fn corners_of(points: [Point3]) -> List<Point3> {
   hull3(points).corners.map(corner => corner.point)
 }
@@ -63,8 +67,7 @@ fn check_faces(hull: Hull3<Int>, points: [Point3]) {
   for face in hull.faces {
     ring = face.corners.map(at => hull.corners[at].point)
     normal = face.plane.normal
-    above =
-      xyz(ring[0].x + normal.x.sign(), ring[0].y + normal.y.sign(), ring[0].z + normal.z.sign())
+    above = step_along(normal, ring[0])
     expect face.corners.first() == face.corners.min()
     for i, a in ring {
       j = (i + 1) % ring.size
@@ -228,4 +231,53 @@ test "a cube's twelve triangles face outward and enclose its volume" {
   })
 
   expect triangles.size == 12 and volumes.all(volume => volume > 0) and volumes.sum() == 6 * 27
+}
+
+// The grid's cells are faces, so the middle of each is on the hull, and one unit lower is above
+// that face and no other.
+test "every one of a bowl's many faces is looked at" {
+  grid = List.filled_by(21 * 21, cell => (cell / 21 - 10, cell % 21 - 10))
+  hull = hull3(grid.map(((i, j)) => xyz(2 * i, 2 * j, 2 * (i * i + j * j))))
+  expect hull.faces.size == 20 * 20 + 5
+  for (i, j) in grid.filter(((i, j)) => i < 10 and j < 10) {
+    z = i * i + (i + 1) * (i + 1) + j * j + (j + 1) * (j + 1)
+    expect hull.locate(xyz(2 * i + 1, 2 * j + 1, z)) == :on
+    expect hull.locate(xyz(2 * i + 1, 2 * j + 1, z + 1)) == :inside
+    expect hull.locate(xyz(2 * i + 1, 2 * j + 1, z - 1)) == :outside
+  }
+}
+
+test "every one of a flat polygon's many edges is looked at" {
+  // Each is a plane that has to be seen along a different axis.
+  tilt = each(0..3)
+  hull = hull3(List.filled_by(81, i => tilted(2 * (i - 40), 2 * (i - 40) * (i - 40), tilt)))
+  expect hull.corners.size == 81
+  for i in -40..40 {
+    middle = i * i + (i + 1) * (i + 1)
+    expect hull.locate(tilted(2 * i + 1, middle, tilt)) == :on
+    expect hull.locate(tilted(2 * i + 1, middle + 1, tilt)) == :on
+    expect hull.locate(tilted(2 * i + 1, middle - 1, tilt)) == :outside
+  }
+
+  expect hull.locate(tilted(0, 3200, tilt)) == :on
+    and hull.locate(tilted(0, 3201, tilt)) == :outside
+}
+
+fn tilted(u: Int, v: Int, tilt: Int) -> Point3 {
+  [xyz(u, v, u - v), xyz(v, 2 * v, u), xyz(7, -u, v)][tilt]
+}
+
+test "a point on any face of a larger solid is on it, and one step out is outside" (seed: Int) {
+  var rng = random.new(seed)
+  for limit in [4, far / 3] {
+    // Tripling puts the middle of any three corners on the grid.
+    points = List.filled_by(60, _ => near_origin(edit rng, limit))
+    hull = hull3(points.map(p => xyz(3 * p.x, 3 * p.y, 3 * p.z)))
+    for face in hull.faces {
+      [a, b, c, ..] = face.corners.map(at => hull.corners[at].point) else never
+      middle = xyz((a.x + b.x + c.x) / 3, (a.y + b.y + c.y) / 3, (a.z + b.z + c.z) / 3)
+      expect hull.locate(middle) == :on
+      expect hull.locate(step_along(face.plane.normal, middle)) == :outside
+    }
+  }
 }
