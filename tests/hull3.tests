@@ -58,7 +58,9 @@ fn check_against_model(points: [Point3]) {
   faces = model.faces(corners)
   expect Set.of(hull.faces.map(face => face.corners.map(at => corners[at]).sorted())) == faces
   expect hull.faces.size == if faces.size == 1 { 2 } else { faces.size }
+  expect hull.shape() == model.shape(corners)
   check_faces(hull, points)
+  check_triangles(hull)
 }
 
 // Each face is a convex polygon that faces away from all the points, and together they're closed.
@@ -85,6 +87,31 @@ fn check_faces(hull: Hull3<Int>, points: [Point3]) {
 
   expect edges.all(((a, b)) => edges.has((b, a)))
   expect hull.faces.is_empty() or hull.corners.size - edges.size / 2 + hull.faces.size == 2
+}
+
+// Each face is tiled by the triangles that face its way: when the edges that they share cancel out,
+// just the face's own are left. There are no other triangles.
+fn check_triangles(hull: Hull3<Int>) {
+  points = hull.corners.map(corner => corner.point)
+  triangles = hull.triangles()
+  var used = 0
+  for face in hull.faces {
+    above = step_along(face.plane.normal, points[face.corners[0]])
+    tiles = triangles.filter(
+      tile => tile.all(corner => face.corners.has(corner))
+        and model.volume(points[tile[0]], points[tile[1]], points[tile[2]], above) > 0
+    )
+    edges = tiles.flat_map(tile => edges_of(tile))
+    expect edges.filter(((a, b)) => not edges.has((b, a))).sorted()
+      == edges_of(face.corners).sorted()
+    used += tiles.size
+  }
+
+  expect used == triangles.size
+}
+
+fn edges_of(ring: [Int]) -> List<(Int, Int)> {
+  List.filled_by(ring.size, at => (ring[at], ring[(at + 1) % ring.size]))
 }
 
 test "a hull may be empty, a point or a segment" {
@@ -118,7 +145,9 @@ test "a larger cloud is closed in by convex faces" (seed: Int) {
   var rng = random.new(seed)
   for spread in Spread.all {
     points = scatter(edit rng, rng.below(150), spread)
-    check_faces(tagged_hull3(numbered(points)), points)
+    hull = tagged_hull3(numbered(points))
+    check_faces(hull, points)
+    check_triangles(hull)
   }
 }
 
@@ -220,6 +249,20 @@ test "a hull says what shape it is" {
   points = [xyz(0, 0, 0), xyz(2, 0, 0), xyz(0, 2, 0), xyz(2, 2, 0), xyz(0, 0, 1)]
   expect [0, 1, 2, 3, 4, 5].map(count => hull3(points[..count]).shape())
     == [:empty, :point, :segment, :polygon, :polygon, :solid]
+}
+
+test "a tetrahedron is a solid, and its faces are its triangles" {
+  hull = hull3([xyz(0, 0, 0), xyz(0, 0, 1), xyz(0, 1, 0), xyz(1, 0, 0)])
+  expect hull.shape() == :solid
+  expect hull.triangles() == [[0, 1, 2], [0, 2, 3], [0, 3, 1], [1, 3, 2]]
+}
+
+test "a polygon and a prism with many corners are covered by their triangles" {
+  heights: List<Int> = each([0], [0, 5])
+  points = heights.flat_map(z => List.filled_by(40, i => xyz(i, i * i, z)))
+  hull = tagged_hull3(numbered(points))
+  expect hull.triangles().size == 2 * points.size - 4
+  check_triangles(hull)
 }
 
 test "a cube's twelve triangles face outward and enclose its volume" {

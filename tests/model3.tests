@@ -1,7 +1,7 @@
 // What the spec says of hulls in space, worked out by brute force. It uses none of the package's
 // arithmetic.
 
-import convex { Location, Point2, Point3 }
+import convex { Location, Point2, Point3, Shape }
 import ./model2
 
 // Six times a tetrahedron's volume. It's positive if a, b and c go counterclockwise as seen from d.
@@ -58,6 +58,16 @@ pub fn corners(points: [Point3]) -> List<Point3> {
   var unique = points.sorted()
   unique.dedup()
   unique.filter(p => not holds(unique.filter(other => other != p), p))
+}
+
+// No three corners are in line, so the first three of them fix a plane.
+pub fn shape(corners: [Point3]) -> Shape {
+  match corners {
+    [] => :empty
+    [_] => :point
+    [_, _] => :segment
+    [a, b, c, ..] => if corners.all(d => volume(a, b, c, d) == 0) { :polygon } else { :solid }
+  }
 }
 
 // The corners on each plane that touches a solid hull in more than an edge, in ascending order.
