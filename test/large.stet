@@ -5,6 +5,9 @@ import ../bench/clouds { Cloud2, Cloud3 }
 
 const count = 200_000
 
+// With this many points, every one can be tried against every face.
+const modest_count = 2_000
+
 data Broken { rule: Text }
 
 fn main() {
@@ -16,6 +19,7 @@ fn main() {
   for cloud in Cloud3.all {
     Console.print("3D {cloud}")
     check3(clouds.points3(cloud, count))
+    check_every_input(clouds.points3(cloud, modest_count))
   }
 
   bowl = convex.hull3(clouds.points3(:bowl, count))
@@ -41,6 +45,11 @@ fn check3(points: [Point3]) {
   verify(merged == hull, "the halves merge into the whole")
 }
 
+fn check_every_input(points: [Point3]) {
+  hull = convex.hull3(points)
+  verify(points.all(point => hull.contains(point)), "every input is contained")
+}
+
 // Each edge has a face on its other side, where the surface bends inward.
 fn check_edges(hull: Hull3) {
   var corner_after = Map<(Int, Int), Int>()
@@ -62,5 +71,9 @@ fn check_edges(hull: Hull3) {
     }
   }
 
+  var face_counts = List.filled(hull.corners.size, 0)
+  for (start, _), _ in corner_after { face_counts[start] += 1 }
+  verify(face_counts.all(faces => faces >= 3), "three faces meet at each corner")
+  verify(hull.triangles().size == 2 * hull.corners.size - 4, "the triangles close the surface")
   verify(hull.corners.size - corner_after.size / 2 + hull.faces.size == 2, "Euler's formula holds")
 }

@@ -110,6 +110,20 @@ fn check_triangles(hull: Hull3<Int>) {
   expect used == triangles.size
 }
 
+// A point in the middle of an edge or a face is on fewer than three faces, unless two of them share
+// a plane. So this says that no corner of a solid could be dropped.
+fn meets_in_corners(hull: Hull3<Int>) -> Bool {
+  var face_counts = List.filled(hull.corners.size, 0)
+  for face in hull.faces {
+    [a, b, c, ..] = face.corners.map(at => hull.corners[at].point) else return false
+    in_plane = hull.corners.count(corner => model.volume(a, b, c, corner.point) == 0)
+    if in_plane != face.corners.size { return false }
+    for corner in face.corners { face_counts[corner] += 1 }
+  }
+
+  face_counts.all(count => count >= 3)
+}
+
 fn edges_of(ring: [Int]) -> List<(Int, Int)> {
   List.filled_by(ring.size, at => (ring[at], ring[(at + 1) % ring.size]))
 }
@@ -141,13 +155,22 @@ test "scattered points have the model's corners and faces" (seed: Int) {
   }
 }
 
-test "a larger cloud is closed in by convex faces" (seed: Int) {
+test "a larger cloud is closed in by convex faces, and needs all its corners" (seed: Int) {
   var rng = random.new(seed)
   for spread in Spread.all {
     points = scatter(edit rng, rng.below(150), spread)
     hull = tagged_hull3(numbered(points))
     check_faces(hull, points)
     check_triangles(hull)
+    expect hull.corners.all(corner => points.find(corner.point) == corner.tag)
+
+    // This is too many points for the model, so the hull itself says whether a corner is needed.
+    corners = hull.corners.map(corner => corner.point)
+    if rng.choice(corners) is some(dropped) {
+      expect not hull3(points.filter(point => point != dropped)).contains(dropped)
+    }
+
+    expect hull.shape() != :solid or meets_in_corners(hull)
   }
 }
 
