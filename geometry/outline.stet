@@ -1,7 +1,17 @@
 // Convex outlines in the plane. An outline is a list of corners that goes counterclockwise from
 // the least one. It may have none, one or two.
 
-import ./points { Location, Safe2, turn }
+part proofs/outline
+
+import ./points { Location, Point2, Safe2, is_first, pick, turn }
+import ./proofs/plane {
+  along_outward, area_turns, fenced_is_enclosed, greatest_is_needed, is_fenced,
+  is_hull_if_it_encloses, least_of_farthest_is_needed, member_is_enclosed, needed_are_not_in_line,
+  needed_is_not_surrounded, outward, segment_encloses,
+}
+import ./terms2 {
+  Direction2, following, along, area, encloses, is_hull_of, is_needed, is_outline, side_of,
+}
 
 // A point, and its position in the input.
 data Site { point: Safe2, index: Int }
@@ -9,21 +19,62 @@ data Site { point: Safe2, index: Int }
 // Finds the outline of the points by quickhull, and returns its corners as positions in the input.
 // Of equal points, it chooses the first.
 pub fn corner_indexes(points: [Safe2]) -> List<Int> {
+  claim every index in result { is_first(points, index) }
+  claim is_outline(pick(points, result)), is_hull_of(pick(points, result), points)
+
   first = points.find_min_by(point => point) else return []
   var last = first
   for index, point in points {
+    invariant is_first(points, last), every seen in points[..index] { seen <= points[last] }
+
     if point > points[last] { last = index }
   }
 
-  if last == first { return [first] }
+  proof least_of_farthest_is_needed(points, Direction2 { x: 0, y: 0 }, points[first])
+  proof greatest_is_needed(points, points[last])
+  prove is_corner(points, first), is_corner(points, last)
+  if last == first {
+    proof member_is_enclosed(pick(points, [first]), points[first])
+    return [first]
+  }
 
+  prove every point in points {
+    area(points[last], points[first], point) == -area(points[first], points[last], point)
+  } by {
+    area_turns(points[first], points[last], point)
+  }
+
+  proof area_turns(points[first], points[last], points[first])
+  proof area_turns(points[first], points[last], points[last])
   var sites = List.filled_by(points.size, index => Site { point: points[index], index })
   var corners: List<Int> = [first]
-  below = gather_outside(edit sites, points[first], points[last])
-  add_corners_between(edit sites[..below], points[first], points[last], edit corners)
+  prove every index, point in points { sites[index] == Site { point, index } }
+  below = gather_outside(edit sites, points[first], points[last], proof_only(points))
+  prove has_all_outside(sites[below..], points, points[last], points[first])
+  spec rest = sites[below..]
+  add_corners_between(
+    edit sites[..below],
+    points[first],
+    points[last],
+    edit corners,
+    proof_only(points),
+  )
+  prove sites[below..] == rest
+  proof chain_grows(corners, points, last)
   corners.push(last)
-  above = below + gather_outside(edit sites[below..], points[last], points[first])
-  add_corners_between(edit sites[below..above], points[last], points[first], edit corners)
+  spec lower = corners
+  above =
+    below + gather_outside(edit sites[below..], points[last], points[first], proof_only(points))
+  prove sites[below..above] == sites[below..][..above - below]
+  add_corners_between(
+    edit sites[below..above],
+    points[last],
+    points[first],
+    edit corners,
+    proof_only(points),
+  )
+  prove corners[0] == first, corners[lower.size - 1] == last
+  proof closed_chain_is_outline(corners, points)
   corners
 }
 
@@ -31,19 +82,51 @@ pub fn corner_indexes(points: [Safe2]) -> List<Int> {
 //
 // The sites lie in a triangle on the edge, and each level of calls has one that's at most a quarter
 // of the size. So with integer coordinates, the calls go only a few dozen deep.
-fn add_corners_between(edit sites: [Site], start: Safe2, end: Safe2, edit corners: List<Int>) {
+fn add_corners_between(
+  edit sites: [Site],
+  start: Safe2,
+  end: Safe2,
+  edit corners: List<Int>,
+  points: ProofOnly<[Safe2]>,
+) {
+  proved require has_all_outside(sites, points, start, end), are_outside(sites, start, end)
+  proved require is_chain(corners, points), tip(corners, points) == start
+  proved require points.has(end), is_needed(points, end)
+  proved require every index in corners { area(start, end, points[index]) >= 0 }
+  claim is_chain(corners, points), supports(points, tip(corners, points), end)
+  claim (old corners).is_prefix_of(corners)
+  claim every at in old corners.size..corners.size { area(start, end, points[corners[at]]) < 0 }
   decreases sites.size
 
   if sites.is_empty() { return }
   sites.swap(0, find_apex(sites, start, end))
   apex = sites[0]
-  before = 1 + gather_outside(edit sites[1..], start, apex.point)
-  after = before + gather_outside(edit sites[before..], apex.point, end)
+  proof apex_is_corner(old sites, points, start, end, apex)
+  proof apex_splits(points, start, apex.point, end)
+  proof area_turns(start, apex.point, apex.point)
+  proof area_turns(apex.point, end, apex.point)
+  prove has_all_outside(sites, points, start, end)
+  prove has_all_outside(sites[1..], points, start, apex.point)
+  prove has_all_outside(sites[1..], points, apex.point, end)
+  spec others = sites[1..]
+  before = 1 + gather_outside(edit sites[1..], start, apex.point, points)
+  prove sites[1..before] == sites[1..][..before - 1], sites[before..] == sites[1..][before - 1..]
+  proof rest_has_all_outside(others, sites[1..][before - 1..], points, start, apex.point, end)
+  spec left = sites[1..before]
+  after = before + gather_outside(edit sites[before..], apex.point, end, points)
+  prove sites[1..before] == left, sites[before..after] == sites[before..][..after - before]
+  spec right = sites[before..after]
 
   // allow(deep-input): the coordinate limit keeps it shallow, as explained above.
-  add_corners_between(edit sites[1..before], start, apex.point, edit corners)
+  add_corners_between(edit sites[1..before], start, apex.point, edit corners, points)
+  prove sites[before..after] == right
+  prove every index in corners {
+    points[index] != apex.point and area(apex.point, end, points[index]) >= 0
+  }
+
+  proof chain_grows(corners, points, apex.index)
   corners.push(apex.index)
-  add_corners_between(edit sites[before..after], apex.point, end, edit corners)
+  add_corners_between(edit sites[before..after], apex.point, end, edit corners, points)
 }
 
 // Finds the site that's farthest outside an edge. Those that tie are in line, and the least of them
@@ -51,9 +134,13 @@ fn add_corners_between(edit sites: [Site], start: Safe2, end: Safe2, edit corner
 fn find_apex(sites: [Site], start: Safe2, end: Safe2) -> Int {
   require not sites.is_empty()
   claim 0 <= result < sites.size
+  claim is_apex(sites, start, end, sites[result])
 
   var best = 0, best_turn = turn(start, end, sites[0].point)
   for at, site in sites {
+    invariant 0 <= best < sites.size and best_turn == area(start, end, sites[best].point)
+    invariant is_apex(sites[..at], start, end, sites[best])
+
     this_turn = turn(start, end, site.point)
     if this_turn > best_turn { continue }
     if this_turn < best_turn or (site.point, site.index) < (sites[best].point, sites[best].index) {
@@ -65,11 +152,21 @@ fn find_apex(sites: [Site], start: Safe2, end: Safe2) -> Int {
 }
 
 // Moves the sites that are strictly to the right of an edge to the front, and counts them.
-fn gather_outside(edit sites: [Site], start: Safe2, end: Safe2) -> Int {
+fn gather_outside(edit sites: [Site], start: Safe2, end: Safe2, points: ProofOnly<[Safe2]>) -> Int {
+  proved require has_all_outside(sites, points, start, end)
   claim 0 <= result <= sites.size
+  claim has_all_outside(sites[..result], points, start, end),
+    are_outside(sites[..result], start, end)
+  claim every site in sites { is_site(points, site) }
+  claim every site in old sites {
+    area(start, end, site.point) < 0 or sites[result..].has(site)
+  }
 
   var count = 0
   for at in 0..sites.size {
+    invariant 0 <= count <= at, is_permutation(sites, old sites)
+    invariant every i in 0..at { (area(start, end, sites[i].point) < 0) == (i < count) }
+
     // Swapping every site is faster than a branch that can't be predicted.
     is_outside = turn(start, end, sites[at].point) < 0
     sites.swap(count, at)

@@ -2,6 +2,8 @@
 
 must not panic
 
+import ./terms2 { area }
+
 // With this limit, a cross product of two differences is at most 8 * 10^18, and so fits in an Int.
 // Its dot product with a point then fits in an i128.
 pub const max_coordinate = 1_000_000_000
@@ -37,7 +39,7 @@ pub type Safe3 = Point3 where it.is_in_range()
 // Twice the signed area of a triangle. It's positive if c is to the left of the line from a to b,
 // and zero if the three are in line.
 pub fn turn(a: Safe2, b: Safe2, c: Safe2) -> Int {
-  claim result == a.x * (b.y - c.y) + b.x * (c.y - a.y) + c.x * (a.y - b.y)
+  claim result == area(a, b, c)
 
   (b.x - a.x) * (c.y - a.y) - (b.y - a.y) * (c.x - a.x)
 }
@@ -107,4 +109,16 @@ pub fn find_farthest<P: Ordered>(points: [P], reach: pure fn(P) -> i128) -> Int?
   }
 
   best
+}
+
+// Whether a position is in the list, and no earlier one has the same point.
+pub spec fn is_first<P: Exact + Equal>(points: [P], index: Int) -> Bool {
+  0 <= index < points.size and every earlier in 0..index { points[earlier] != points[index] }
+}
+
+// The items at some positions.
+pub spec fn pick<T: Exact>(items: [T], indexes: [Int]) -> [T] {
+  require every index in indexes { 0 <= index < items.size }
+
+  indexes.map(index => items[index])
 }

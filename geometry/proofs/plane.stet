@@ -1,0 +1,235 @@
+// Facts of plane geometry, which say nothing about any algorithm.
+
+import ../points { Point2, Safe2 }
+import ../terms2 {
+  Direction2, following, along, area, encloses, is_beyond, is_hull_of, is_needed, is_outline, leads,
+  side_of,
+}
+
+pub proof fn area_turns(a: Point2, b: Point2, c: Point2) {
+  claim area(a, b, c) == area(b, c, a), area(a, b, c) == area(c, a, b)
+  claim area(b, a, c) == -area(a, b, c),
+    area(a, c, b) == -area(a, b, c),
+    area(c, b, a) == -area(a, b, c)
+  claim if a == b or b == c or a == c { area(a, b, c) == 0 }
+}
+
+// The direction that points to the right of an edge.
+pub spec fn outward(start: Point2, end: Point2) -> Direction2 {
+  Direction2 { x: end.y - start.y, y: start.x - end.x }
+}
+
+pub proof fn along_outward(start: Point2, end: Point2, point: Point2) {
+  claim along(outward(start, end), point)
+    == along(outward(start, end), start) - area(start, end, point)
+}
+
+// A point is the mean of any three others, weighted by the triangles that it makes with them.
+proof fn balance(d: Direction2, v: Point2, a: Point2, b: Point2, c: Point2) {
+  claim area(v, b, c) * (along(d, v) - along(d, a))
+      + area(v, c, a) * (along(d, v) - along(d, b))
+      + area(v, a, b) * (along(d, v) - along(d, c))
+    == 0
+}
+
+proof fn positive_sum(a: Int, b: Int, c: Int, x: Int, y: Int, z: Int) {
+  require a >= 0, b >= 0, c > 0, x >= 0, y >= 0, z > 0
+  claim a * x + b * y + c * z > 0
+}
+
+// A point of a triangle can't be ahead of one vertex that it depends on and level with the others.
+pub proof fn within_triangle(d: Direction2, v: Point2, a: Point2, b: Point2, c: Point2) {
+  require area(v, a, b) > 0, area(v, b, c) >= 0, area(v, c, a) >= 0
+  claim along(d, a) > along(d, v) or along(d, b) > along(d, v) or along(d, c) >= along(d, v)
+
+  balance(d, v, a, b, c)
+  if along(d, a) <= along(d, v) and along(d, b) <= along(d, v) and along(d, c) < along(d, v) {
+    positive_sum(
+      area(v, b, c),
+      area(v, c, a),
+      area(v, a, b),
+      along(d, v) - along(d, a),
+      along(d, v) - along(d, b),
+      along(d, v) - along(d, c),
+    )
+  }
+}
+
+pub proof fn needed_is_not_surrounded(
+  points: [Point2],
+  v: Point2,
+  a: Point2,
+  b: Point2,
+  c: Point2,
+) {
+  require is_needed(points, v), points.has(a), points.has(b), points.has(c), c != v
+  claim not (area(v, a, b) > 0 and area(v, b, c) >= 0 and area(v, c, a) >= 0)
+
+  if area(v, a, b) > 0 and area(v, b, c) >= 0 and area(v, c, a) >= 0 {
+    prove every d: Direction2 { not leads(points, d, v) } by { within_triangle(d, v, a, b, c) }
+  }
+}
+
+proof fn product_sign(a: Int, b: Int) {
+  claim (a * b > 0) == (a > 0 and b > 0 or a < 0 and b < 0)
+  claim (a * b == 0) == (a == 0 or b == 0)
+}
+
+// Along a line, every direction either keeps the order of points, reverses it or ties them all.
+pub proof fn within_segment(d: Direction2, a: Point2, p: Point2, b: Point2) {
+  require area(a, b, p) == 0, a < p < b
+  claim (along(d, a) < along(d, p)) == (along(d, p) < along(d, b))
+  claim (along(d, a) > along(d, p)) == (along(d, p) > along(d, b))
+
+  first = along(d, p) - along(d, a)
+  second = along(d, b) - along(d, p)
+  prove (p.x - a.x) * (b.y - p.y) == (p.y - a.y) * (b.x - p.x)
+  prove first * (b.x - p.x) - second * (p.x - a.x) == d.y * area(a, b, p)
+  prove first * (b.y - p.y) - second * (p.y - a.y) == -d.x * area(a, b, p)
+  product_sign(p.x - a.x, b.y - p.y)
+  product_sign(p.y - a.y, b.x - p.x)
+  if a.x == p.x {
+    prove b.x == p.x
+    same_sign(first, b.y - p.y, second, p.y - a.y)
+  } else {
+    prove b.x > p.x
+    same_sign(first, b.x - p.x, second, p.x - a.x)
+  }
+}
+
+pub proof fn same_sign(a: Int, x: Int, b: Int, y: Int) {
+  require x > 0, y > 0, a * x == b * y
+  claim (a > 0) == (b > 0), (a < 0) == (b < 0)
+
+  product_sign(a, x)
+  product_sign(b, y)
+}
+
+proof fn needed_is_not_between(points: [Point2], a: Point2, v: Point2, b: Point2) {
+  require is_needed(points, v), points.has(a), points.has(b), area(a, b, v) == 0
+  claim not (a < v < b)
+
+  if a < v < b {
+    prove every d: Direction2 { not leads(points, d, v) } by { within_segment(d, a, v, b) }
+  }
+}
+
+pub proof fn needed_are_not_in_line(points: [Point2], a: Point2, b: Point2, c: Point2) {
+  require points.has(a), points.has(b), points.has(c), a != b, b != c, a != c
+  require is_needed(points, a), is_needed(points, b), is_needed(points, c)
+  claim area(a, b, c) != 0
+
+  area_turns(a, b, c)
+  if area(a, b, c) == 0 {
+    needed_is_not_between(points, a, b, c)
+    needed_is_not_between(points, c, b, a)
+    needed_is_not_between(points, b, a, c)
+    needed_is_not_between(points, c, a, b)
+    needed_is_not_between(points, a, c, b)
+    needed_is_not_between(points, b, c, a)
+  }
+}
+
+// Within the coordinate limit, going along this is the same as going up the order of points.
+spec fn ascending() -> Direction2 { Direction2 { x: 1 << 32, y: 1 } }
+
+pub proof fn greatest_is_needed(points: [Safe2], v: Safe2) {
+  require every point in points { point <= v }
+  claim is_needed(points, v)
+
+  prove leads(points, ascending(), v)
+}
+
+// Tilting the direction very slightly breaks the tie, and changes nothing else.
+pub proof fn least_of_farthest_is_needed(points: [Safe2], d: Direction2, v: Safe2) {
+  require every point in points {
+    along(d, point) < along(d, v) or (along(d, point) == along(d, v) and v <= point)
+  }
+
+  claim is_needed(points, v)
+
+  tilted = Direction2 { x: d.x * (1 << 66) - ascending().x, y: d.y * (1 << 66) - ascending().y }
+  prove every point in points { point == v or along(tilted, point) < along(tilted, v) } by {
+    prove along(tilted, point) == along(d, point) * (1 << 66) - along(ascending(), point)
+    prove along(tilted, v) == along(d, v) * (1 << 66) - along(ascending(), v)
+  }
+
+  prove leads(points, tilted, v)
+}
+
+// Whether no point is to the right of any edge.
+pub spec fn is_fenced(corners: [Point2], point: Point2) -> Bool {
+  every edge in 0..corners.size { side_of(corners, edge, point) >= 0 }
+}
+
+spec fn find_best(corners: [Point2], d: Direction2) -> Int {
+  require corners.size > 0
+  claim 0 <= result < corners.size
+  claim every at in 0..corners.size { along(d, corners[at]) <= along(d, corners[result]) }
+
+  last = corners.size - 1
+  if last == 0 { return 0 }
+  best = find_best(corners[..last], d)
+  if along(d, corners[last]) > along(d, corners[best]) { last } else { best }
+}
+
+proof fn within_angle(d: Direction2, a: Point2, v: Point2, b: Point2, p: Point2) {
+  require area(a, v, b) > 0, area(a, v, p) >= 0, area(v, b, p) >= 0
+  require along(d, a) <= along(d, v), along(d, b) <= along(d, v)
+  claim along(d, p) <= along(d, v)
+
+  balance(d, v, a, b, p)
+  area_turns(a, v, b)
+  area_turns(a, v, p)
+  if along(d, p) > along(d, v) {
+    positive_sum(
+      area(v, b, p),
+      area(a, v, p),
+      area(a, v, b),
+      along(d, v) - along(d, a),
+      along(d, v) - along(d, b),
+      along(d, p) - along(d, v),
+    )
+  }
+}
+
+pub proof fn fenced_is_enclosed(corners: [Point2], point: Point2) {
+  require is_outline(corners), corners.size >= 3, is_fenced(corners, point)
+  claim encloses(corners, point)
+
+  prove every d: Direction2 { not is_beyond(corners, d, point) } by {
+    best = find_best(corners, d)
+    before = if best == 0 { corners.size - 1 } else { best - 1 }
+    next = following(best, corners.size)
+    prove side_of(corners, before, corners[next]) > 0
+    prove side_of(corners, before, point) >= 0 and side_of(corners, best, point) >= 0
+    within_angle(d, corners[before], corners[best], corners[next], point)
+  }
+}
+
+pub proof fn segment_encloses(corners: [Point2], a: Point2, p: Point2, b: Point2) {
+  require corners.has(a), corners.has(b), area(a, b, p) == 0, a <= p <= b
+  claim encloses(corners, p)
+
+  prove every d: Direction2 { not is_beyond(corners, d, p) } by {
+    if a < p < b { within_segment(d, a, p, b) }
+  }
+}
+
+pub proof fn member_is_enclosed(corners: [Point2], point: Point2) {
+  require corners.has(point)
+  claim encloses(corners, point)
+}
+
+// A needed point can't be left out of corners that hold it.
+pub proof fn is_hull_if_it_encloses(corners: [Point2], points: [Point2]) {
+  require every point in points { encloses(corners, point) }
+  require every corner in corners { points.has(corner) and is_needed(points, corner) }
+  claim is_hull_of(corners, points)
+
+  prove every point in points { corners.has(point) or not is_needed(points, point) } by {
+    prove every d: Direction2 { not leads(points, d, point) } by {
+      prove not is_beyond(corners, d, point)
+    }
+  }
+}
