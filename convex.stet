@@ -7,7 +7,9 @@ pub module
 
 import ./geometry/outline
 import ./geometry/points as geometry { Safe2, Safe3 }
+import ./geometry/proofs/plane
 import ./geometry/surface
+import ./geometry/terms2
 
 // A hull's coordinates go from -max_coordinate to max_coordinate, which is 1,000,000,000.
 pub const max_coordinate = geometry.max_coordinate
@@ -22,6 +24,11 @@ pub type Location = geometry.Location
 
 // A point with the caller's own data. A hull that was built without tags has () for each.
 pub data Tagged<Point, Tag> { point: Point, tag: Tag }
+
+// The points without their tags, for claims.
+pub spec fn points_of<Point: Copy, Tag>(items: [Tagged<Point, Tag>]) -> [Point] {
+  items.map(item => item.point)
+}
 
 // Only a hull in 3D can be a solid.
 pub type Shape = empty | point | segment | polygon | solid
@@ -51,6 +58,7 @@ pub type Hull2<Tag: Owned + Copy = ()> {
 }
   claim @points.size == @corners.size
   claim every at, corner in @corners { corner.point == @points[at] }
+  claim terms2.is_outline(@points)
 
 Hull2 is Equal
 
@@ -86,6 +94,7 @@ fn wrap2<Tag: Owned + Copy>(items: [Tagged<Point2, Tag>], points: [Safe2]) -> Hu
   proved require every at, item in items { item.point == points[at] }
 
   indexes = outline.corner_indexes(points)
+  prove indexes.map(at => points[at]) == geometry.pick(points, indexes)
   Hull2 { corners: indexes.map(at => items[at]), points: indexes.map(at => points[at]) }
 }
 
@@ -93,11 +102,24 @@ pub fn Hull2.shape(self) -> Shape { flat_shape(@corners.size) }
 
 // Says where any point is, even one beyond the limit. It takes logarithmic time.
 pub fn Hull2.locate(self, point: Point2) -> Location {
+  claim (result != :outside) == terms2.encloses(points_of(@corners), point)
+  claim (result == :inside) == terms2.surrounds(points_of(@corners), point)
+
+  prove points_of(@corners) == @points
+  proof if not point.is_in_range() {
+    plane.enclosed_is_in_range(@points, point)
+    plane.surrounded_is_enclosed(@points, point)
+  }
+
   if point.is_in_range() { outline.locate(@points, point) } else { :outside }
 }
 
 // Whether a point is inside or on the hull.
-pub fn Hull2.contains(self, point: Point2) -> Bool { @locate(point) != :outside }
+pub fn Hull2.contains(self, point: Point2) -> Bool {
+  claim result == terms2.encloses(points_of(@corners), point)
+
+  @locate(point) != :outside
+}
 
 // Returns the corner that's farthest in a direction, or none if the hull is empty. The direction
 // can have any length. Of corners that tie, it returns the least, by x and then y.

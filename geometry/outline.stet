@@ -5,12 +5,13 @@ part proofs/outline
 
 import ./points { Location, Point2, Safe2, is_first, pick, turn }
 import ./proofs/plane {
-  along_outward, area_turns, fenced_is_enclosed, greatest_is_needed, is_fenced,
-  is_hull_if_it_encloses, least_of_farthest_is_needed, member_is_enclosed, needed_are_not_in_line,
-  needed_is_not_surrounded, outward, segment_encloses,
+  along_outward, area_turns, enclosed_by_few, outside_an_edge, within_wedge, fenced_is_enclosed,
+  greatest_is_needed, is_fenced, is_hull_if_it_encloses, least_of_farthest_is_needed,
+  member_is_enclosed, needed_are_not_in_line, needed_is_not_surrounded, outward, segment_encloses,
 }
 import ./terms2 {
   Direction2, following, along, area, encloses, is_hull_of, is_needed, is_outline, side_of,
+  surrounds,
 }
 
 // A point, and its position in the input.
@@ -177,6 +178,11 @@ fn gather_outside(edit sites: [Site], start: Safe2, end: Safe2, points: ProofOnl
 }
 
 pub fn locate(corners: [Safe2], point: Safe2) -> Location {
+  proved require is_outline(corners)
+  claim (result != :outside) == encloses(corners, point)
+  claim (result == :inside) == surrounds(corners, point)
+
+  proof if corners.size <= 2 { enclosed_by_few(corners, point) }
   match corners {
     [] => :outside
     [only] => if point == only { :on } else { :outside }
@@ -193,13 +199,30 @@ pub fn locate(corners: [Safe2], point: Safe2) -> Location {
 // the point is in, and then only that wedge's edge matters.
 fn locate_in_polygon(corners: [Safe2], point: Safe2) -> Location {
   require corners.size >= 3
+  proved require is_outline(corners)
+  claim (result != :outside) == encloses(corners, point)
+  claim (result == :inside) == surrounds(corners, point)
 
   hub = corners[0]
   last = corners.size - 1
   at_hub = min(turn(hub, corners[1], point), turn(corners[last], hub, point))
+  prove at_hub == min(side_of(corners, 0, point), side_of(corners, last, point))
+  proof if at_hub < 0 {
+    outside_an_edge(corners, if side_of(corners, 0, point) < 0 { 0 } else { last }, point)
+  }
+
   if at_hub < 0 { return :outside }
 
   wedge = 1 + corners[2..last].partition_point(corner => turn(hub, corner, point) >= 0)
   at_edge = turn(corners[wedge], corners[wedge + 1], point)
+  prove at_edge == side_of(corners, wedge, point)
+  proof if at_edge < 0 {
+    outside_an_edge(corners, wedge, point)
+  } else {
+    area_turns(hub, corners[wedge + 1], point)
+    within_wedge(corners, wedge, point)
+    fenced_is_enclosed(corners, point)
+  }
+
   if at_edge < 0 { :outside } else if at_edge == 0 or at_hub == 0 { :on } else { :inside }
 }

@@ -52,6 +52,11 @@ pub spec fn side_of(corners: [Point2], edge: Int, point: Point2) -> Int {
   area(corners[edge], corners[following(edge, corners.size)], point)
 }
 
+// Whether a point is strictly to the left of every edge of a polygon.
+pub spec fn surrounds(corners: [Point2], point: Point2) -> Bool {
+  corners.size >= 3 and every edge in 0..corners.size { side_of(corners, edge, point) > 0 }
+}
+
 // Whether the corners are distinct, start with the least, and go counterclockwise around a convex
 // shape with no three in line.
 pub spec fn is_outline(corners: [Point2]) -> Bool {

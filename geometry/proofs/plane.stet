@@ -3,7 +3,7 @@
 import ../points { Point2, Safe2 }
 import ../terms2 {
   Direction2, following, along, area, encloses, is_beyond, is_hull_of, is_needed, is_outline, leads,
-  side_of,
+  side_of, surrounds,
 }
 
 pub proof fn area_turns(a: Point2, b: Point2, c: Point2) {
@@ -232,4 +232,128 @@ pub proof fn is_hull_if_it_encloses(corners: [Point2], points: [Point2]) {
       prove not is_beyond(corners, d, point)
     }
   }
+}
+
+pub proof fn outside_an_edge(corners: [Point2], edge: Int, point: Point2) {
+  require is_outline(corners), 0 <= edge < corners.size, side_of(corners, edge, point) < 0
+  claim not encloses(corners, point)
+
+  (start, end) = (corners[edge], corners[following(edge, corners.size)])
+  along_outward(start, end, point)
+  prove every at in 0..corners.size {
+    along(outward(start, end), corners[at]) < along(outward(start, end), point)
+  } by {
+    along_outward(start, end, corners[at])
+    area_turns(start, end, corners[at])
+  }
+
+  prove is_beyond(corners, outward(start, end), point)
+}
+
+pub proof fn enclosed_is_in_range(corners: [Safe2], point: Point2) {
+  require not point.is_in_range()
+  claim not encloses(corners, point)
+
+  prove is_beyond(corners, Direction2 { x: 1, y: 0 }, point)
+    or is_beyond(corners, Direction2 { x: -1, y: 0 }, point)
+    or is_beyond(corners, Direction2 { x: 0, y: 1 }, point)
+    or is_beyond(corners, Direction2 { x: 0, y: -1 }, point)
+}
+
+pub proof fn surrounded_is_enclosed(corners: [Point2], point: Point2) {
+  require is_outline(corners)
+  claim encloses(corners, point) or not surrounds(corners, point)
+
+  if surrounds(corners, point) { fenced_is_enclosed(corners, point) }
+}
+
+// What nothing, a point and a segment hold.
+pub proof fn enclosed_by_few(corners: [Safe2], point: Safe2) {
+  require is_outline(corners), corners.size <= 2
+  claim encloses(corners, point)
+    == (corners.size > 0
+      and corners[0] <= point <= corners[corners.size - 1]
+      and area(corners[0], corners[corners.size - 1], point) == 0)
+
+  if corners.size == 0 {
+    prove is_beyond(corners, ascending(), point)
+    return
+  }
+
+  (start, end) = (corners[0], corners[corners.size - 1])
+  area_turns(start, end, point)
+  if point > end {
+    prove is_beyond(corners, ascending(), point)
+  } else if point < start {
+    prove is_beyond(corners, Direction2 { x: -ascending().x, y: -ascending().y }, point)
+  } else if area(start, end, point) < 0 {
+    outside_an_edge(corners, 0, point)
+  } else if area(start, end, point) > 0 {
+    outside_an_edge(corners, 1, point)
+  } else {
+    segment_encloses(corners, start, point, end)
+  }
+}
+
+// A point of the triangle that an edge makes with the first corner is within every edge.
+pub proof fn within_wedge(corners: [Point2], wedge: Int, point: Point2) {
+  require is_outline(corners), 1 <= wedge < corners.size - 1
+  require area(corners[0], corners[wedge], point) >= 0,
+    area(corners[wedge + 1], corners[0], point) >= 0
+  require side_of(corners, wedge, point) >= 0
+  claim is_fenced(corners, point)
+  claim side_of(corners, wedge, point) == 0
+    or every edge in 1..corners.size - 1 { side_of(corners, edge, point) > 0 }
+
+  prove side_of(corners, wedge, corners[0]) > 0
+  prove every edge in 0..corners.size {
+    side_of(corners, edge, point) > 0
+      or (side_of(corners, edge, point) == 0
+        and (edge == 0 or edge == corners.size - 1 or side_of(corners, wedge, point) == 0))
+  } by {
+    (start, end) = (corners[edge], corners[following(edge, corners.size)])
+    area_turns(start, end, corners[0])
+    area_turns(start, end, corners[wedge])
+    area_turns(start, end, corners[wedge + 1])
+    prove side_of(corners, edge, corners[0]) >= 0,
+      side_of(corners, edge, corners[wedge]) >= 0,
+      side_of(corners, edge, corners[wedge + 1]) >= 0
+    triangle_within_edge(start, end, corners[wedge], corners[wedge + 1], corners[0], point)
+  }
+}
+
+proof fn triangle_within_edge(
+  start: Point2,
+  end: Point2,
+  a: Point2,
+  b: Point2,
+  c: Point2,
+  p: Point2,
+) {
+  require area(a, b, c) > 0, area(a, b, p) >= 0, area(b, c, p) >= 0, area(c, a, p) >= 0
+  require area(start, end, a) >= 0, area(start, end, b) >= 0, area(start, end, c) >= 0
+  claim area(start, end, p) >= 0
+  claim if area(a, b, p) > 0 and area(start, end, c) > 0 { area(start, end, p) > 0 }
+
+  prove area(a, b, c) * area(start, end, p)
+    == area(b, c, p) * area(start, end, a)
+      + area(c, a, p) * area(start, end, b)
+      + area(a, b, p) * area(start, end, c)
+
+  mean_is_positive(
+    area(a, b, c),
+    area(start, end, p),
+    area(b, c, p),
+    area(c, a, p),
+    area(a, b, p),
+    area(start, end, a),
+    area(start, end, b),
+    area(start, end, c),
+  )
+}
+
+proof fn mean_is_positive(total: Int, mean: Int, a: Int, b: Int, c: Int, x: Int, y: Int, z: Int) {
+  require total > 0, total * mean == a * x + b * y + c * z
+  require a >= 0, b >= 0, c >= 0, x >= 0, y >= 0, z >= 0
+  claim mean >= 0, if c > 0 and z > 0 { mean > 0 }
 }
