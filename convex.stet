@@ -30,6 +30,18 @@ pub spec fn points_of<Point: Copy, Tag>(items: [Tagged<Point, Tag>]) -> [Point] 
   items.map(item => item.point)
 }
 
+// Whether each corner is one of the items, tag and all, and the first of them to have its point.
+pub spec fn are_first_of<Point: Equal, Tag>(
+  corners: [Tagged<Point, Tag>],
+  items: [Tagged<Point, Tag>],
+) -> Bool {
+  every corner in corners {
+    any at, item in items {
+      identical(item, corner) and every earlier in 0..at { items[earlier].point != corner.point }
+    }
+  }
+}
+
 // Only a hull in 3D can be a solid.
 pub type Shape = empty | point | segment | polygon | solid
 
@@ -56,8 +68,7 @@ pub type Hull2<Tag: Owned + Copy = ()> {
   // The same points without their tags, which is what queries read.
   points: List<Safe2>,
 }
-  claim @points.size == @corners.size
-  claim every at, corner in @corners { corner.point == @points[at] }
+  claim points_of(@corners) == @points
   claim terms2.is_outline(@points)
 
 Hull2 is Equal
@@ -69,17 +80,35 @@ pub fn hull2(points: [Point2]) -> Hull2 fails OutOfRange {
     every corner in result.corners { points.has(corner.point) }
   }
 
-  tagged_hull2(points.map(point => Tagged { point, tag: () }))
+  claim if succeeds { terms2.is_hull_of(points_of(result.corners), points) }
+  claim if succeeds {
+    every point in points { result.contains(point) }
+  }
+
+  claim if fails OutOfRange { index } {
+    index == points.find_where(point => not point.is_in_range())
+  }
+
+  items = points.map(point => Tagged { point, tag: () })
+  prove points_of(items) == points
+  tagged_hull2(items)
 }
 
 // Returns the hull of tagged points. A point that's repeated keeps its first tag.
 pub fn tagged_hull2<Tag: Owned + Copy>(items: [Tagged<Point2, Tag>]) -> Hull2<Tag>
     fails OutOfRange {
   claim fails == items.any(item => not item.point.is_in_range())
+  claim if fails OutOfRange { index } {
+    index == items.find_where(item => not item.point.is_in_range())
+  }
+
+  claim if succeeds { are_first_of(result.corners, items) }
   claim if succeeds {
-    every corner in result.corners {
-      any item in items { identical(item, corner) }
-    }
+    terms2.is_hull_of(points_of(result.corners), points_of(items))
+  }
+
+  claim if succeeds {
+    every item in items { result.contains(item.point) }
   }
 
   if items.find_where(item => not item.point.is_in_range()) is some(index) {
@@ -92,20 +121,28 @@ pub fn tagged_hull2<Tag: Owned + Copy>(items: [Tagged<Point2, Tag>]) -> Hull2<Ta
 fn wrap2<Tag: Owned + Copy>(items: [Tagged<Point2, Tag>], points: [Safe2]) -> Hull2<Tag> {
   proved require points.size == items.size
   proved require every at, item in items { item.point == points[at] }
+  claim are_first_of(result.corners, items)
+  claim terms2.is_hull_of(points_of(result.corners), points_of(items))
 
   indexes = outline.corner_indexes(points)
+  prove points_of(items) == points
   prove indexes.map(at => points[at]) == geometry.pick(points, indexes)
+  prove points_of(indexes.map(at => items[at])) == geometry.pick(points, indexes)
   Hull2 { corners: indexes.map(at => items[at]), points: indexes.map(at => points[at]) }
 }
 
-pub fn Hull2.shape(self) -> Shape { flat_shape(@corners.size) }
+pub fn Hull2.shape(self) -> Shape {
+  claim (result == :empty) == (@corners.size == 0), (result == :point) == (@corners.size == 1)
+  claim (result == :segment) == (@corners.size == 2), (result == :polygon) == (@corners.size >= 3)
+
+  flat_shape(@corners.size)
+}
 
 // Says where any point is, even one beyond the limit. It takes logarithmic time.
 pub fn Hull2.locate(self, point: Point2) -> Location {
   claim (result != :outside) == terms2.encloses(points_of(@corners), point)
   claim (result == :inside) == terms2.surrounds(points_of(@corners), point)
 
-  prove points_of(@corners) == @points
   proof if not point.is_in_range() {
     plane.enclosed_is_in_range(@points, point)
     plane.surrounded_is_enclosed(@points, point)
@@ -142,9 +179,8 @@ pub fn Hull2.farthest(self, direction: Point2) -> Tagged<Point2, Tag>? {
 
 // Returns the hull of both hulls' points together. A corner of both keeps this hull's tag.
 pub fn Hull2.merge(self, other: Hull2<Tag>) -> Hull2<Tag> {
-  claim every corner in result.corners {
-    any before in @corners + other.corners { identical(before, corner) }
-  }
+  claim are_first_of(result.corners, @corners + other.corners)
+  claim terms2.is_hull_of(points_of(result.corners), points_of(@corners + other.corners))
 
   wrap2(@corners + other.corners, @points + other.points)
 }
