@@ -1,7 +1,73 @@
+// Rules that relate several calls, and calls that have the generic ones proved for real tags.
+
+import ./convex { Hull2, Hull3, Point2, Point3, Tagged, points_of }
+import ./geometry/proofs/plane
+import ./geometry/terms2 { Direction2, encloses, is_beyond }
+
+// Neither the order of the points nor repeating them changes the hull.
+pub proof fn order_is_ignored2(points: [Point2], others: [Point2]) {
+  require every point in points { others.has(point) }, every point in others { points.has(point) }
+  claim if convex.hull2(points) returns a and convex.hull2(others) returns b {
+    a.corners == b.corners
+  }
+
+  if convex.hull2(points) returns a and convex.hull2(others) returns b {
+    plane.outline_is_unique(points_of(a.corners), points_of(b.corners), points, others)
+  }
+}
+
+pub proof fn merging_is_the_hull_of_both2(first: [Point2], second: [Point2]) {
+  require first.size + second.size <= Size.max_items()
+  claim if convex.hull2(first) returns a
+      and convex.hull2(second) returns b
+      and a.merge(b) returns merged
+      and convex.hull2(first + second) returns whole {
+    merged.corners == whole.corners
+  }
+
+  if convex.hull2(first) returns a
+      and convex.hull2(second) returns b
+      and a.merge(b) returns merged
+      and convex.hull2(first + second) returns whole {
+    both = points_of(a.corners + b.corners)
+    prove both == points_of(a.corners) + points_of(b.corners)
+    prove every point in first { encloses(both, point) } by {
+      plane.fewer_enclose_less(both, points_of(a.corners), point)
+    }
+
+    prove every point in second { encloses(both, point) } by {
+      plane.fewer_enclose_less(both, points_of(b.corners), point)
+    }
+
+    plane.hull_of_fewer(points_of(merged.corners), both, first + second)
+    plane.outline_is_unique(
+      points_of(merged.corners),
+      points_of(whole.corners),
+      first + second,
+      first + second,
+    )
+  }
+}
+
+pub proof fn no_input_is_farther2(points: [Point2], direction: Point2, point: Point2) {
+  require points.has(point)
+  claim if convex.hull2(points) returns hull {
+    hull.farthest(direction) is some(best)
+      and direction.x * (best.point.x - point.x) + direction.y * (best.point.y - point.y) >= 0
+  }
+
+  if convex.hull2(points) returns hull {
+    prove encloses(points_of(hull.corners), point)
+    prove not is_beyond(
+      points_of(hull.corners),
+      Direction2 { x: direction.x, y: direction.y },
+      point,
+    )
+  }
+}
+
 // A generic function is proved only for the types that the package gives it, and "a corner keeps
 // its own tag" says nothing when every tag is (). These calls have it proved for real tags too.
-
-import ./convex { Hull2, Hull3, Point2, Point3, Tagged }
 
 pub fn numbered_hull2(items: [Tagged<Point2, Int>]) -> Hull2<Int> { convex.tagged_hull2(items) }
 

@@ -357,3 +357,115 @@ proof fn mean_is_positive(total: Int, mean: Int, a: Int, b: Int, c: Int, x: Int,
   require a >= 0, b >= 0, c >= 0, x >= 0, y >= 0, z >= 0
   claim mean >= 0, if c > 0 and z > 0 { mean > 0 }
 }
+
+proof fn square_is_positive(n: Int) { claim n * n >= 0, n == 0 or n * n > 0 }
+
+// A corner that leads the others leads all that they hold. If a point were level with it, tilting
+// the direction toward that point would put it beyond them.
+proof fn leads_the_enclosed(corners: [Safe2], d: Direction2, v: Safe2, p: Safe2) {
+  require every corner in corners { corner == v or along(d, corner) < along(d, v) }
+  require encloses(corners, p), p != v
+  claim along(d, p) < along(d, v)
+
+  toward = Direction2 { x: p.x - v.x, y: p.y - v.y }
+  tilted = Direction2 { x: d.x * (1 << 66) + toward.x, y: d.y * (1 << 66) + toward.y }
+  square_is_positive(toward.x)
+  square_is_positive(toward.y)
+  prove along(toward, p) - along(toward, v) == toward.x * toward.x + toward.y * toward.y
+  prove along(tilted, p) == along(d, p) * (1 << 66) + along(toward, p)
+  if along(d, p) >= along(d, v) {
+    prove every corner in corners { along(tilted, corner) < along(tilted, p) } by {
+      prove along(tilted, corner) == along(d, corner) * (1 << 66) + along(toward, corner)
+      prove along(toward, corner) < 1 << 63, along(toward, p) > -(1 << 63)
+    }
+
+    prove is_beyond(corners, tilted, p)
+  }
+}
+
+// The hull of some of the points is the hull of them all, if those hold the rest.
+pub proof fn hull_of_fewer(corners: [Point2], fewer: [Point2], points: [Point2]) {
+  require every point in points { point.is_in_range() }
+  require is_hull_of(corners, fewer)
+  require every point in fewer { points.has(point) }
+  require every point in points { encloses(fewer, point) }
+  claim is_hull_of(corners, points)
+
+  prove every point in points { encloses(corners, point) } by {
+    enclosing_is_transitive(corners, fewer, point)
+  }
+
+  prove every corner in corners { is_needed(points, corner) } by {
+    prove is_needed(fewer, corner)
+    prove every d: Direction2 { not leads(fewer, d, corner) } by {
+      prove every point in points { point == corner or along(d, point) < along(d, corner) } by {
+        leads_the_enclosed(fewer, d, corner, point)
+      }
+
+      prove leads(points, d, corner)
+    }
+  }
+
+  is_hull_if_it_encloses(corners, points)
+}
+
+pub proof fn enclosing_is_transitive(outer: [Point2], inner: [Point2], point: Point2) {
+  require encloses(inner, point), every corner in inner { encloses(outer, corner) }
+  claim encloses(outer, point)
+
+  prove every d: Direction2 { not is_beyond(outer, d, point) } by {
+    prove not is_beyond(inner, d, point)
+    prove every corner in inner { not is_beyond(outer, d, corner) }
+  }
+}
+
+// From a corner that two outlines share, only one of the same corners can come next.
+proof fn outlines_agree_up_to(a: [Point2], b: [Point2], at: Int) {
+  require is_outline(a), is_outline(b), 0 <= at < a.size
+  require every corner in a { b.has(corner) }, every corner in b { a.has(corner) }
+  claim at < b.size and a[at] == b[at]
+  decreases at
+
+  prove b.has(a[0]), a.has(b[0])
+
+  if at > 0 {
+    outlines_agree_up_to(a, b, at - 1)
+    next = b[following(at - 1, b.size)]
+    area_turns(a[at - 1], a[at], next)
+    prove b.has(a[at]), a.has(next)
+    prove a[at] == next or a[at - 1] == next or area(a[at - 1], a[at], next) > 0
+    prove a[at] == next or area(a[at - 1], next, a[at]) > 0
+  }
+}
+
+// The same points, in any order and however often repeated, have only one outline.
+pub proof fn outline_is_unique(a: [Point2], b: [Point2], points: [Point2], others: [Point2]) {
+  require is_outline(a), is_outline(b), is_hull_of(a, points), is_hull_of(b, others)
+  require every point in points { others.has(point) }, every point in others { points.has(point) }
+  claim a == b
+
+  prove every corner in a { b.has(corner) } by { still_needed(points, others, corner) }
+  prove every corner in b { a.has(corner) } by { still_needed(others, points, corner) }
+  prove every at in 0..a.size { at < b.size and a[at] == b[at] } by {
+    outlines_agree_up_to(a, b, at)
+  }
+
+  if b.size > 0 { outlines_agree_up_to(b, a, b.size - 1) }
+  if a.size > 0 { outlines_agree_up_to(a, b, a.size - 1) }
+}
+
+proof fn still_needed(points: [Point2], fewer: [Point2], v: Point2) {
+  require is_needed(points, v), every point in fewer { points.has(point) }
+  claim is_needed(fewer, v)
+
+  prove every d: Direction2 { leads(fewer, d, v) or not leads(points, d, v) }
+}
+
+pub proof fn fewer_enclose_less(points: [Point2], fewer: [Point2], point: Point2) {
+  require encloses(fewer, point), every each in fewer { points.has(each) }
+  claim encloses(points, point)
+
+  prove every d: Direction2 { not is_beyond(points, d, point) } by {
+    prove not is_beyond(fewer, d, point)
+  }
+}
