@@ -195,8 +195,8 @@ pub type Hull3<Tag: Owned + Copy = ()> {
   // The corners without their tags, which is what queries read.
   points: List<Safe3>,
 }
-  claim @points.size == @corners.size
-  claim every at, corner in @corners { corner.point == @points[at] }
+  claim points_of(@corners) == @points
+  claim every face in @faces { face.fits(@points) }
 
 Hull3 is Equal
 
@@ -232,6 +232,7 @@ fn wrap3<Tag: Owned + Copy>(items: [Tagged<Point3, Tag>], points: [Safe3]) -> Hu
   proved require every at, item in items { item.point == points[at] }
 
   found = surface.of(points)
+  prove found.corners.map(at => points[at]) == geometry.pick(points, found.corners)
   Hull3 {
     corners: found.corners.map(at => items[at]),
     points: found.corners.map(at => points[at]),
@@ -243,12 +244,31 @@ pub fn Hull3.shape(self) -> Shape {
   if @faces.size > 2 { :solid } else { flat_shape(@corners.size) }
 }
 
+// The triangles that join a ring's first corner to each of the edges among its first few.
+pub spec fn fan(ring: [Int], count: Int) -> [[Int; 3]] {
+  require count <= ring.size
+  claim result.size == max(count - 2, 0)
+
+  if count < 3 {
+    []
+  } else {
+    fan(ring, count - 1) + [[ring[0], ring[count - 2], ring[count - 1]]]
+  }
+}
+
 // Cuts the faces into triangles, for drawing. Like a face, each is positions in the corners that go
 // counterclockwise as seen from outside.
 pub fn Hull3.triangles(self) -> List<[Int; 3]> {
+  claim result == @faces.flat_map(face => fan(face.corners, face.corners.size))
+
   var triangles = List<[Int; 3]>()
-  for face in @faces {
+  for done, face in @faces {
+    invariant triangles == @faces[..done].flat_map(each => fan(each.corners, each.corners.size))
+
+    spec before = triangles
     for at in 2..face.corners.size {
+      invariant triangles == before + fan(face.corners, at)
+
       triangles.push([face.corners[0], face.corners[at - 1], face.corners[at]])
     }
   }
@@ -258,11 +278,27 @@ pub fn Hull3.triangles(self) -> List<[Int; 3]> {
 
 // Says where any point is, even one beyond the limit. It may look at every face.
 pub fn Hull3.locate(self, point: Point3) -> Location {
+  spec corners = points_of(@corners)
+
+  claim if not point.is_in_range() { result == :outside }
+  claim if point.is_in_range() and @shape() == :solid {
+    (result == :outside) == (any face in @faces { face.height(corners, point) > 0 })
+      and (result == :inside) == every face in @faces { face.height(corners, point) < 0 }
+  }
+
   if point.is_in_range() { surface.locate(@points, @faces, point) } else { :outside }
 }
 
 // Whether a point is inside or on the hull.
-pub fn Hull3.contains(self, point: Point3) -> Bool { @locate(point) != :outside }
+pub fn Hull3.contains(self, point: Point3) -> Bool {
+  claim if @shape() == :solid {
+    result
+      == (point.is_in_range()
+        and every face in @faces { face.height(points_of(@corners), point) <= 0 })
+  }
+
+  @locate(point) != :outside
+}
 
 // Returns the corner that's farthest in a direction, or none if the hull is empty. The direction
 // can have any length. Of corners that tie, it returns the least, by x, then y, then z.

@@ -12,6 +12,12 @@ pub data Site { point: Safe3, index: Int }
 // So of equal points, find_farthest chooses the first in the input.
 Site is Ordered
 
+pub spec fn are_sites_of(sites: [Site], points: [Safe3]) -> Bool {
+  every site in sites {
+    0 <= site.index < points.size and points[site.index] == site.point
+  }
+}
+
 // A triangle's side goes from the vertex with the same number to the next one.
 pub type Side = Int where 0 <= it < 3
 
@@ -43,7 +49,13 @@ const tetrahedron = [
 
 // Wraps the points, given the positions of four whose last is below the plane through the others.
 pub fn wrap(points: [Safe3], seed: [Int; 4]) -> Mesh {
-  var builder = Builder { vertices: seed.map(index => Site { point: points[index], index }) }
+  claim are_sites_of(result.vertices, points)
+
+  var builder = Builder {
+    points: proof_only(points),
+    vertices: seed.map(index => Site { point: points[index], index }),
+  }
+
   for (vertices, neighbors) in tetrahedron { _ = builder.add_triangle(vertices, neighbors) }
   for index, point in points { builder.assign(Site { point, index }) }
   builder.queue_fresh()
@@ -56,6 +68,7 @@ pub fn wrap(points: [Safe3], seed: [Int; 4]) -> Mesh {
 data HorizonEdge { start: Int, end: Int, neighbor: Int }
 
 type Builder {
+  points: ProofOnly<List<Safe3>>,
   vertices: List<Site>,
   triangles: List<Triangle> = [],
   vacant: List<Int> = [],         // Removed triangles, whose places can be used again.
@@ -67,6 +80,9 @@ type Builder {
   fresh: List<Int> = [],
   fresh_from: List<Int> = [],  // For each vertex on the horizon, the triangle that starts there.
 }
+  claim are_sites_of(@vertices, @points)
+  claim every triangle in @triangles { are_sites_of(triangle.outside, @points) }
+  claim every sites in @orphans { are_sites_of(sites, @points) }
 
 // Makes a vertex of the point that's farthest above a triangle, if any is above it.
 fn Builder.raise(edit self, triangle: Int) {
@@ -113,6 +129,8 @@ fn Builder.remove(edit self, triangle: Int) {
 
 // Closes the hole with a triangle from each edge of the horizon to the apex.
 fn Builder.add_cone(edit self, apex: Site) {
+  proved require are_sites_of([apex], @points)
+
   tip = @vertices.size
   @vertices.push(apex)
   @fresh_from.grow_to(tip, 0)
@@ -145,6 +163,8 @@ fn Builder.add_triangle(edit self, vertices: [Int; 3], neighbors: [Int; 3]) -> I
 
 // Gives a point to the first fresh triangle that it's above, or else drops it.
 fn Builder.assign(edit self, site: Site) {
+  proved require are_sites_of([site], @points)
+
   for triangle in @fresh {
     if @triangles[triangle].plane.is_below(site.point) {
       @triangles[triangle].outside.push(site)

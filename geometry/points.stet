@@ -3,6 +3,7 @@
 must not panic
 
 import ./terms2 { area }
+import ./terms3 { along, cross, direction_of }
 
 // With this limit, a cross product of two differences is at most 8 * 10^18, and so fits in an Int.
 // Its dot product with a point then fits in an i128.
@@ -50,12 +51,16 @@ pub fn reach2(direction: Point2, point: Safe2) -> i128 {
 }
 
 pub fn reach3(direction: Point3, point: Safe3) -> i128 {
+  claim result == along(direction_of(direction), point)
+
   i128(direction.x) * point.x + i128(direction.y) * point.y + i128(direction.z) * point.z
 }
 
 // A normal of a triangle, on the side from which a, b and c go counterclockwise. It's zero if the
 // three are in line.
 pub fn normal_of(a: Safe3, b: Safe3, c: Safe3) -> Point3 {
+  claim direction_of(result) == cross(a, b, c)
+
   // It's at right angles to the triangle.
   claim reach3(result, a) == reach3(result, b) and reach3(result, a) == reach3(result, c)
 
@@ -73,8 +78,14 @@ pub fn are_in_line(a: Safe3, b: Safe3, c: Safe3) -> Bool {
 // The points whose reach along the normal equals the offset. Those with more are above the plane.
 pub data Plane { normal: Point3, offset: i128 }
 
+internal spec fn Plane.goes_through(self, a: Point3, b: Point3, c: Point3) -> Bool {
+  direction_of(@normal) == cross(a, b, c) and @offset == along(cross(a, b, c), a)
+}
+
 // From above the plane, a, b and c go counterclockwise.
 internal fn Plane.through(a: Safe3, b: Safe3, c: Safe3) -> Plane {
+  claim result.goes_through(a, b, c)
+
   normal = normal_of(a, b, c)
   Plane { normal, offset: reach3(normal, a) }
 }

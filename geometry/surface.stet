@@ -1,12 +1,15 @@
 // The corners and faces of a hull in three dimensions, written in a way that depends only on its
 // shape.
 
-import ./mesh { Mesh, Side, Site, next }
+part proofs/surface
+
+import ./mesh { Mesh, Side, Site, are_sites_of, next }
 import ./outline
 import ./points {
-  Location, Plane, Point2, Point3, Safe2, Safe3, are_in_line, normal_of, reach3, turn,
+  Location, Plane, Point2, Point3, Safe2, Safe3, are_in_line, normal_of, pick, reach3, turn,
 }
 import ./span
+import ./terms3 { volume }
 
 // A convex polygon on the surface of a hull.
 pub data Face {
@@ -17,26 +20,53 @@ pub data Face {
   plane: Plane,
 }
 
+// Whether a face has at least three of these corners, and the plane through the first three.
+pub spec fn Face.fits(self, corners: [Point3]) -> Bool {
+  @corners.size >= 3
+    and (every at in @corners { 0 <= at < corners.size })
+    and @plane.goes_through(corners[@corners[0]], corners[@corners[1]], corners[@corners[2]])
+}
+
+// It's positive if a point is on the outer side of a face, and zero if it's in the face's plane.
+pub spec fn Face.height(self, corners: [Point3], point: Point3) -> Int {
+  require @fits(corners)
+
+  volume(corners[@corners[0]], corners[@corners[1]], corners[@corners[2]], point)
+}
+
 // Corners are given as positions in the input, in the order of their points. Faces are in the order
 // of their lists of corners.
 pub data Surface { corners: List<Int>, faces: List<Face> }
 
+pub spec fn Surface.fits(self, points: [Point3]) -> Bool {
+  (every index in @corners { 0 <= index < points.size })
+    and every face in @faces { face.fits(pick(points, @corners)) }
+}
+
 // Of equal points, it chooses the first.
 pub fn of(points: [Safe3]) -> Surface {
+  claim result.fits(points)
+
   match span.of(points) {
     :nothing => Surface { corners: [], faces: [] }
     :point(a) => Surface { corners: [a], faces: [] }
     :line(a, b) => Surface { corners: [a, b], faces: [] }
     :plane(a, b, c) => of_polygon(points, normal_of(points[a], points[b], points[c]))
-    :space(a, b, c, d) => of_mesh(mesh.wrap(points, [a, b, c, d]))
+    :space(a, b, c, d) => of_mesh(mesh.wrap(points, [a, b, c, d]), proof_only(points))
   }
 }
 
 // A flat polygon has two faces, back to back.
 fn of_polygon(points: [Safe3], normal: Point3) -> Surface {
+  claim result.fits(points)
+
   indexes = outline.corner_indexes(points.map(point => shadow(point, normal)))
   front = List.filled_by(indexes.size, vertex => vertex)
-  of_rings(indexes.map(index => Site { point: points[index], index }), [front, front.reversed()])
+  of_rings(
+    indexes.map(index => Site { point: points[index], index }),
+    [front, front.reversed()],
+    proof_only(points),
+  )
 }
 
 // Drops a coordinate, along an axis that crosses the plane with this normal. The points of that
@@ -47,39 +77,109 @@ fn shadow(point: Safe3, normal: Point3) -> Safe2 {
   Point2 { x: point.y, y: point.z }
 }
 
-fn of_mesh(mesh: Mesh) -> Surface {
+fn of_mesh(mesh: Mesh, points: ProofOnly<[Safe3]>) -> Surface {
+  proved require are_sites_of(mesh.vertices, points)
+  claim result.fits(points)
+
   var rings = trace_rings(mesh)
   for edit ring in rings { drop_straight_vertices(edit ring, mesh) }
-  of_rings(mesh.vertices, rings)
+  of_rings(mesh.vertices, rings, points)
 }
 
 // Each ring lists the vertices at one face's corners. A vertex that's in none is left out.
-fn of_rings(vertices: [Site], take rings: List<List<Int>>) -> Surface {
-  var is_corner = List.filled(vertices.size, false)
-  for ring in rings {
-    for vertex in ring { is_corner[vertex] = true }
+fn of_rings(vertices: [Site], take rings: List<List<Int>>, points: ProofOnly<[Safe3]>) -> Surface {
+  proved require are_sites_of(vertices, points)
+  claim result.fits(points)
+
+  corners = sorted_corners(vertices, rings)
+  var ranks = List.filled(vertices.size, 0)
+  for rank, vertex in corners {
+    invariant ranks.size == vertices.size
+    invariant every seen in corners[..rank] {
+      0 <= ranks[seen] < rank and corners[ranks[seen]] == seen
+    }
+
+    ranks[vertex] = rank
   }
 
-  var corners = List.filled_by(vertices.size, vertex => vertex)
-  corners.retain(vertex => is_corner[vertex])
-  corners.sort_by(vertex => vertices[vertex].point)
-  var ranks = List.filled(vertices.size, 0)
-  for rank, vertex in corners { ranks[vertex] = rank }
   sites = corners.map(vertex => vertices[vertex])
+  for at, edit ring in rings {
+    invariant rings.size == old rings.size
+    invariant every i in 0..at { is_rotation(rings[i], pick(ranks, (old rings)[i])) }
+    invariant every i in at..rings.size { rings[i] == (old rings)[i] }
 
-  for edit ring in rings {
-    for edit vertex in ring { vertex = ranks[vertex] }
-    ring.rotate_left(ring.find_min_by(rank => rank) else never)
+    renumber(edit ring, ranks)
+  }
+
+  prove every ring in rings {
+    every rank in ring { 0 <= rank < sites.size }
   }
 
   rings.sort()
+  indexes = sites.map(site => site.index)
+  prove pick(points, indexes) == sites.map(site => site.point)
+  Surface { corners: indexes, faces: faces_of(rings, sites) }
+}
+
+// Returns the vertices that are in some ring, in the order of their points.
+fn sorted_corners(vertices: [Site], rings: [List<Int>]) -> List<Int> {
+  claim every vertex in result { 0 <= vertex < vertices.size }
+  claim every ring in rings {
+    every vertex in ring { result.has(vertex) }
+  }
+
+  var is_corner = List.filled(vertices.size, false)
+  for done, ring in rings {
+    invariant is_corner.size == vertices.size
+    invariant every seen in rings[..done] { are_marked(seen, is_corner) }
+
+    for at, vertex in ring {
+      invariant is_corner.size == vertices.size, are_marked(ring[..at], is_corner)
+      invariant every seen in rings[..done] { are_marked(seen, is_corner) }
+
+      is_corner[vertex] = true
+    }
+  }
+
+  var corners = List.filled_by(vertices.size, vertex => vertex)
+  prove every vertex in 0..vertices.size { corners[vertex] == vertex and corners.has(vertex) }
+  corners.retain(vertex => is_corner[vertex])
+  corners.sort_by(vertex => vertices[vertex].point)
+  corners
+}
+
+// Replaces each vertex with its rank, and turns the ring so that the least comes first.
+fn renumber(edit ring: List<Int>, ranks: [Int]) {
+  proved require every vertex in ring { 0 <= vertex < ranks.size }
+  claim is_rotation(ring, pick(ranks, old ring))
+
+  for edit vertex in ring { vertex = ranks[vertex] }
+  prove ring == pick(ranks, old ring)
+  ring.rotate_left(ring.find_min_by(rank => rank) else never)
+}
+
+fn faces_of(take rings: List<List<Int>>, sites: [Site]) -> List<Face> {
+  proved require every ring in rings {
+    every rank in ring { 0 <= rank < sites.size }
+  }
+
+  claim result.size == old rings.size
+  claim every at, face in result {
+    face.corners == (old rings)[at] and face.fits(sites.map(site => site.point))
+  }
+
   var faces = List<Face>()
-  for ring in take rings {
+  for done, ring in take rings {
+    invariant faces.size == done
+    invariant every at, face in faces {
+      face.corners == (old rings)[at] and face.fits(sites.map(site => site.point))
+    }
+
     plane = Plane.through(sites[ring[0]].point, sites[ring[1]].point, sites[ring[2]].point)
     faces.push(Face { corners: ring, plane })
   }
 
-  Surface { corners: sites.map(site => site.index), faces }
+  faces
 }
 
 // Returns the vertices around each patch of triangles that lie in one plane.
@@ -144,6 +244,16 @@ fn drop_straight_vertices(edit ring: List<Int>, mesh: Mesh) {
 }
 
 pub fn locate(corners: [Safe3], faces: [Face], point: Safe3) -> Location {
+  proved require every face in faces { face.fits(corners) }
+  claim if faces.size > 2 {
+    (result == :outside) == (any face in faces { face.height(corners, point) > 0 })
+      and (result == :inside) == every face in faces { face.height(corners, point) < 0 }
+  }
+
+  prove every face in faces {
+    face.height(corners, point) == reach3(face.plane.normal, point) - face.plane.offset
+  }
+
   if faces.size > 2 { return locate_in_solid(faces, point) }
   is_on = match corners {
     [] => false
@@ -156,6 +266,10 @@ pub fn locate(corners: [Safe3], faces: [Face], point: Safe3) -> Location {
 }
 
 fn locate_in_solid(faces: [Face], point: Safe3) -> Location {
+  claim (result == :outside) == faces.any(face => face.plane.is_below(point))
+  claim (result == :inside)
+    == every face in faces { reach3(face.plane.normal, point) < face.plane.offset }
+
   var touches = false
   for face in faces {
     reach = reach3(face.plane.normal, point)

@@ -5,7 +5,7 @@ test "a cube has eight corners and six square faces, whichever points the mesh s
 
   // The second seed is three middles of edges and the middle of a face.
   seed = each([0, 6, 18, 2], [1, 3, 9, 14])
-  surface = of_mesh(mesh.wrap(grid, seed))
+  surface = of_mesh(mesh.wrap(grid, seed), proof_only(grid))
   expect surface.corners == [0, 2, 6, 8, 18, 20, 24, 26]
   expect surface.faces.map(face => face.corners)
     == [[0, 1, 3, 2], [0, 2, 6, 4], [0, 4, 5, 1], [1, 5, 7, 3], [2, 3, 7, 6], [4, 6, 7, 5]]

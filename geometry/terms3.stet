@@ -1,0 +1,30 @@
+// The words that claims about hulls in space are written in. None of this is ever run, and it
+// shares no arithmetic with the code that it describes.
+
+import ./points { Point3 }
+
+// Its parts have no limit, so directions are as fine as any proof needs.
+pub spec data Direction3 { x: Int, y: Int, z: Int }
+
+pub spec fn direction_of(point: Point3) -> Direction3 {
+  Direction3 { x: point.x, y: point.y, z: point.z }
+}
+
+pub spec fn along(direction: Direction3, point: Point3) -> Int {
+  direction.x * point.x + direction.y * point.y + direction.z * point.z
+}
+
+// A triangle's normal by the right-hand rule. Each part is twice the area of one of its shadows.
+pub spec fn cross(a: Point3, b: Point3, c: Point3) -> Direction3 {
+  opaque
+  Direction3 {
+    x: a.y * (b.z - c.z) + b.y * (c.z - a.z) + c.y * (a.z - b.z),
+    y: a.z * (b.x - c.x) + b.z * (c.x - a.x) + c.z * (a.x - b.x),
+    z: a.x * (b.y - c.y) + b.x * (c.y - a.y) + c.x * (a.y - b.y),
+  }
+}
+
+// Six times a tetrahedron's volume. It's positive if a, b and c go counterclockwise as seen from d.
+pub spec fn volume(a: Point3, b: Point3, c: Point3, d: Point3) -> Int {
+  along(cross(a, b, c), d) - along(cross(a, b, c), a)
+}
