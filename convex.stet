@@ -10,6 +10,7 @@ import ./geometry/points as geometry { Safe2, Safe3 }
 import ./geometry/proofs/plane
 import ./geometry/surface
 import ./geometry/terms2
+import ./geometry/terms3
 
 // A hull's coordinates go from -max_coordinate to max_coordinate, which is 1,000,000,000.
 pub const max_coordinate = geometry.max_coordinate
@@ -197,8 +198,14 @@ pub type Hull3<Tag: Owned + Copy = ()> {
 }
   claim points_of(@corners) == @points
   claim every face in @faces { face.fits(@points) }
+  claim (@faces.size <= 2) == terms3.is_flat(@points)
 
 Hull3 is Equal
+
+// What's proved of the corners of a hull in space.
+pub spec fn is_hull3_of(corners: [Point3], points: [Point3]) -> Bool {
+  terms3.is_flat(corners) == terms3.is_flat(points)
+}
 
 // Returns the hull of points that have no tags.
 pub fn hull3(points: [Point3]) -> Hull3 fails OutOfRange {
@@ -207,13 +214,26 @@ pub fn hull3(points: [Point3]) -> Hull3 fails OutOfRange {
     every corner in result.corners { points.has(corner.point) }
   }
 
-  tagged_hull3(points.map(point => Tagged { point, tag: () }))
+  claim if fails OutOfRange { index } {
+    index == points.find_where(point => not point.is_in_range())
+  }
+
+  claim if succeeds { is_hull3_of(points_of(result.corners), points) }
+
+  items = points.map(point => Tagged { point, tag: () })
+  prove points_of(items) == points
+  tagged_hull3(items)
 }
 
 // Returns the hull of tagged points. A point that's repeated keeps its first tag.
 pub fn tagged_hull3<Tag: Owned + Copy>(items: [Tagged<Point3, Tag>]) -> Hull3<Tag>
     fails OutOfRange {
   claim fails == items.any(item => not item.point.is_in_range())
+  claim if fails OutOfRange { index } {
+    index == items.find_where(item => not item.point.is_in_range())
+  }
+
+  claim if succeeds { is_hull3_of(points_of(result.corners), points_of(items)) }
   claim if succeeds {
     every corner in result.corners {
       any item in items { identical(item, corner) }
@@ -230,8 +250,11 @@ pub fn tagged_hull3<Tag: Owned + Copy>(items: [Tagged<Point3, Tag>]) -> Hull3<Ta
 fn wrap3<Tag: Owned + Copy>(items: [Tagged<Point3, Tag>], points: [Safe3]) -> Hull3<Tag> {
   proved require points.size == items.size
   proved require every at, item in items { item.point == points[at] }
+  claim is_hull3_of(points_of(result.corners), points_of(items))
 
   found = surface.of(points)
+  prove points_of(items) == points
+  prove points_of(found.corners.map(at => items[at])) == geometry.pick(points, found.corners)
   prove found.corners.map(at => points[at]) == geometry.pick(points, found.corners)
   Hull3 {
     corners: found.corners.map(at => items[at]),
@@ -241,6 +264,15 @@ fn wrap3<Tag: Owned + Copy>(items: [Tagged<Point3, Tag>], points: [Safe3]) -> Hu
 }
 
 pub fn Hull3.shape(self) -> Shape {
+  spec is_flat = terms3.is_flat(points_of(@corners))
+
+  claim (result == :solid) == not is_flat
+  claim if is_flat {
+    (result == :empty) == (@corners.size == 0)
+      and (result == :point) == (@corners.size == 1)
+      and (result == :segment) == (@corners.size == 2)
+  }
+
   if @faces.size > 2 { :solid } else { flat_shape(@corners.size) }
 }
 
@@ -322,6 +354,7 @@ pub fn Hull3.farthest(self, direction: Point3) -> Tagged<Point3, Tag>? {
 
 // Returns the hull of both hulls' points together. A corner of both keeps this hull's tag.
 pub fn Hull3.merge(self, other: Hull3<Tag>) -> Hull3<Tag> {
+  claim is_hull3_of(points_of(result.corners), points_of(@corners + other.corners))
   claim every corner in result.corners {
     any before in @corners + other.corners { identical(before, corner) }
   }

@@ -3,7 +3,7 @@
 must not panic
 
 import ./terms2 { area }
-import ./terms3 { along, cross, direction_of }
+import ./terms3 { along, cross, direction_of, zero }
 
 // With this limit, a cross product of two differences is at most 8 * 10^18, and so fits in an Int.
 // Its dot product with a point then fits in an i128.
@@ -72,6 +72,8 @@ pub fn normal_of(a: Safe3, b: Safe3, c: Safe3) -> Point3 {
 }
 
 pub fn are_in_line(a: Safe3, b: Safe3, c: Safe3) -> Bool {
+  claim result == (cross(a, b, c) == zero())
+
   normal_of(a, b, c) == Point3 { x: 0, y: 0, z: 0 }
 }
 

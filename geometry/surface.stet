@@ -8,8 +8,9 @@ import ./outline
 import ./points {
   Location, Plane, Point2, Point3, Safe2, Safe3, are_in_line, normal_of, pick, reach3, turn,
 }
+import ./proofs/space
 import ./span
-import ./terms3 { volume }
+import ./terms3 { is_flat, volume }
 
 // A convex polygon on the surface of a hull.
 pub data Face {
@@ -46,19 +47,47 @@ pub spec fn Surface.fits(self, points: [Point3]) -> Bool {
 // Of equal points, it chooses the first.
 pub fn of(points: [Safe3]) -> Surface {
   claim result.fits(points)
+  claim (result.faces.size <= 2) == is_flat(points)
+  claim is_flat(pick(points, result.corners)) == is_flat(points)
 
-  match span.of(points) {
+  filled = span.of(points)
+  proof span.only_space_is_not_flat(filled, points)
+  surface = match filled {
     :nothing => Surface { corners: [], faces: [] }
     :point(a) => Surface { corners: [a], faces: [] }
     :line(a, b) => Surface { corners: [a, b], faces: [] }
     :plane(a, b, c) => of_polygon(points, normal_of(points[a], points[b], points[c]))
-    :space(a, b, c, d) => of_mesh(mesh.wrap(points, [a, b, c, d]), proof_only(points))
+    :space(a, b, c, d) => of_solid(points, [a, b, c, d])
   }
+
+  proof if is_flat(points) { space.fewer_are_flat(points, pick(points, surface.corners)) }
+  surface
+}
+
+// The mesh isn't proved, so this checks that it gave a solid. Each of span's four points is the
+// least of the farthest by some measure, and so has to be a corner.
+fn of_solid(points: [Safe3], seed: [Int; 4]) -> Surface {
+  proved require span.Span.space(seed[0], seed[1], seed[2], seed[3]).describes(points)
+  claim result.fits(points), result.faces.size >= 4, not is_flat(pick(points, result.corners))
+
+  surface = of_mesh(mesh.wrap(points, seed), proof_only(points))
+  if surface.faces.size < 4 or not seed.all(index => surface.corners.has(index)) {
+    panic("a solid keeps the corners of the tetrahedron that it grew from")
+  }
+
+  proof space.tetrahedron_is_not_flat(
+    pick(points, surface.corners),
+    points[seed[0]],
+    points[seed[1]],
+    points[seed[2]],
+    points[seed[3]],
+  )
+  surface
 }
 
 // A flat polygon has two faces, back to back.
 fn of_polygon(points: [Safe3], normal: Point3) -> Surface {
-  claim result.fits(points)
+  claim result.fits(points), result.faces.size == 2
 
   indexes = outline.corner_indexes(points.map(point => shadow(point, normal)))
   front = List.filled_by(indexes.size, vertex => vertex)
@@ -89,7 +118,7 @@ fn of_mesh(mesh: Mesh, points: ProofOnly<[Safe3]>) -> Surface {
 // Each ring lists the vertices at one face's corners. A vertex that's in none is left out.
 fn of_rings(vertices: [Site], take rings: List<List<Int>>, points: ProofOnly<[Safe3]>) -> Surface {
   proved require are_sites_of(vertices, points)
-  claim result.fits(points)
+  claim result.fits(points), result.faces.size == old rings.size
 
   corners = sorted_corners(vertices, rings)
   var ranks = List.filled(vertices.size, 0)

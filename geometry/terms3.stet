@@ -28,3 +28,17 @@ pub spec fn cross(a: Point3, b: Point3, c: Point3) -> Direction3 {
 pub spec fn volume(a: Point3, b: Point3, c: Point3, d: Point3) -> Int {
   along(cross(a, b, c), d) - along(cross(a, b, c), a)
 }
+
+pub spec fn zero() -> Direction3 { Direction3 { x: 0, y: 0, z: 0 } }
+
+// Whether a direction is at right angles to a plane that has all of the points in it.
+pub spec fn is_normal_to(points: [Point3], direction: Direction3) -> Bool {
+  direction != zero()
+    and every point in points { along(direction, point) == along(direction, points[0]) }
+}
+
+// Whether the points all lie in one plane.
+pub spec fn is_flat(points: [Point3]) -> Bool {
+  opaque
+  any direction: Direction3 { is_normal_to(points, direction) }
+}
