@@ -202,9 +202,14 @@ pub type Hull3<Tag: Owned + Copy = ()> {
 
 Hull3 is Equal
 
-// What's proved of the corners of a hull in space.
+// What's proved of the corners of a hull in space. Flat points get exactly their convex hull, but
+// of any others this says only that they get a solid.
 pub spec fn is_hull3_of(corners: [Point3], points: [Point3]) -> Bool {
-  terms3.is_flat(corners) == terms3.is_flat(points)
+  if terms3.is_flat(points) {
+    terms3.is_flat(corners) and terms3.is_hull_of(corners, points) and terms3.is_ascending(corners)
+  } else {
+    not terms3.is_flat(corners)
+  }
 }
 
 // Returns the hull of points that have no tags.
@@ -234,6 +239,7 @@ pub fn tagged_hull3<Tag: Owned + Copy>(items: [Tagged<Point3, Tag>]) -> Hull3<Ta
   }
 
   claim if succeeds { is_hull3_of(points_of(result.corners), points_of(items)) }
+  claim if succeeds and result.shape() != :solid { are_first_of(result.corners, items) }
   claim if succeeds {
     every corner in result.corners {
       any item in items { identical(item, corner) }
@@ -251,6 +257,7 @@ fn wrap3<Tag: Owned + Copy>(items: [Tagged<Point3, Tag>], points: [Safe3]) -> Hu
   proved require points.size == items.size
   proved require every at, item in items { item.point == points[at] }
   claim is_hull3_of(points_of(result.corners), points_of(items))
+  claim if result.shape() != :solid { are_first_of(result.corners, items) }
 
   found = surface.of(points)
   prove points_of(items) == points
@@ -355,6 +362,7 @@ pub fn Hull3.farthest(self, direction: Point3) -> Tagged<Point3, Tag>? {
 // Returns the hull of both hulls' points together. A corner of both keeps this hull's tag.
 pub fn Hull3.merge(self, other: Hull3<Tag>) -> Hull3<Tag> {
   claim is_hull3_of(points_of(result.corners), points_of(@corners + other.corners))
+  claim if result.shape() != :solid { are_first_of(result.corners, @corners + other.corners) }
   claim every corner in result.corners {
     any before in @corners + other.corners { identical(before, corner) }
   }

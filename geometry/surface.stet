@@ -6,11 +6,14 @@ part proofs/surface
 import ./mesh { Mesh, Side, Site, are_sites_of, next }
 import ./outline
 import ./points {
-  Location, Plane, Point2, Point3, Safe2, Safe3, are_in_line, normal_of, pick, reach3, turn,
+  Location, Plane, Point2, Point3, Safe2, Safe3, are_in_line, is_first, normal_of, pick, reach3,
+  turn,
 }
+import ./proofs/shadows { View }
 import ./proofs/space
 import ./span
-import ./terms3 { is_flat, volume }
+import ./terms2
+import ./terms3 { along, cross, direction_of, is_ascending, is_flat, is_hull_of, volume, zero }
 
 // A convex polygon on the surface of a hull.
 pub data Face {
@@ -44,11 +47,19 @@ pub spec fn Surface.fits(self, points: [Point3]) -> Bool {
     and every face in @faces { face.fits(pick(points, @corners)) }
 }
 
+// Whether the corners are those of the points' convex hull, in order, each the first of its kind.
+pub spec fn Surface.wraps(self, points: [Point3]) -> Bool {
+  (every index in @corners { is_first(points, index) })
+    and is_hull_of(pick(points, @corners), points)
+    and is_ascending(pick(points, @corners))
+}
+
 // Of equal points, it chooses the first.
 pub fn of(points: [Safe3]) -> Surface {
   claim result.fits(points)
   claim (result.faces.size <= 2) == is_flat(points)
   claim is_flat(pick(points, result.corners)) == is_flat(points)
+  claim if is_flat(points) { result.wraps(points) }
 
   filled = span.of(points)
   proof span.only_space_is_not_flat(filled, points)
@@ -58,6 +69,14 @@ pub fn of(points: [Safe3]) -> Surface {
     :line(a, b) => Surface { corners: [a, b], faces: [] }
     :plane(a, b, c) => of_polygon(points, normal_of(points[a], points[b], points[c]))
     :space(a, b, c, d) => of_solid(points, [a, b, c, d])
+  }
+
+  proof if filled is :point(a) {
+    space.ends_are_the_hull(pick(points, [a]), points[a], points[a], points)
+  }
+
+  proof if filled is :line(a, b) {
+    space.ends_are_the_hull(pick(points, [a, b]), points[a], points[b], points)
   }
 
   proof if is_flat(points) { space.fewer_are_flat(points, pick(points, surface.corners)) }
@@ -87,20 +106,31 @@ fn of_solid(points: [Safe3], seed: [Int; 4]) -> Surface {
 
 // A flat polygon has two faces, back to back.
 fn of_polygon(points: [Safe3], normal: Point3) -> Surface {
-  claim result.fits(points), result.faces.size == 2
+  proved require points.size > 0, front_view(normal).is_level(points, points[0])
+  claim result.fits(points), result.faces.size == 2, result.wraps(points)
 
-  indexes = outline.corner_indexes(points.map(point => shadow(point, normal)))
+  seen = points.map(point => shadow(point, normal))
+  indexes = outline.corner_indexes(seen)
+  sites = indexes.map(index => Site { point: points[index], index })
   front = List.filled_by(indexes.size, vertex => vertex)
-  of_rings(
-    indexes.map(index => Site { point: points[index], index }),
-    [front, front.reversed()],
-    proof_only(points),
-  )
+  spec ring = pick(points, indexes)
+  prove pick(ring, front) == ring, pick(ring, front.reversed()) == ring.reversed()
+  surface = of_rings(sites, [front, front.reversed()], proof_only(points))
+
+  prove seen == front_view(normal).show_all(points)
+  prove pick(seen, indexes) == front_view(normal).show_all(ring)
+  prove points_at(sites) == ring
+  prove is_rotation(surface.ring(points, 0), ring)
+    or is_rotation(surface.ring(points, 0), ring.reversed())
+  proof polygon_wraps(surface, front_view(normal), indexes, points)
+  surface
 }
 
 // Drops a coordinate, along an axis that crosses the plane with this normal. The points of that
 // plane stay distinct, and keep their outline.
 fn shadow(point: Safe3, normal: Point3) -> Safe2 {
+  claim result == front_view(normal).show(point)
+
   if normal.z != 0 { return Point2 { x: point.x, y: point.y } }
   if normal.y != 0 { return Point2 { x: point.x, y: point.z } }
   Point2 { x: point.y, y: point.z }
@@ -119,6 +149,17 @@ fn of_mesh(mesh: Mesh, points: ProofOnly<[Safe3]>) -> Surface {
 fn of_rings(vertices: [Site], take rings: List<List<Int>>, points: ProofOnly<[Safe3]>) -> Surface {
   proved require are_sites_of(vertices, points)
   claim result.fits(points), result.faces.size == old rings.size
+  claim every index in result.corners {
+    any site in vertices { site.index == index }
+  }
+
+  claim if are_distinct(points_at(vertices)) { is_ascending(pick(points, result.corners)) }
+  claim every ring in old rings { are_below(ring, vertices.size) }
+  claim every at in 0..result.faces.size {
+    any ring in old rings {
+      is_rotation(result.ring(points, at), pick(points_at(vertices), ring))
+    }
+  }
 
   corners = sorted_corners(vertices, rings)
   var ranks = List.filled(vertices.size, 0)
@@ -140,19 +181,35 @@ fn of_rings(vertices: [Site], take rings: List<List<Int>>, points: ProofOnly<[Sa
     renumber(edit ring, ranks)
   }
 
-  prove every ring in rings {
-    every rank in ring { 0 <= rank < sites.size }
+  prove every ring in rings { are_below(ring, sites.size) }
+
+  prove every at in 0..rings.size {
+    is_rotation(pick(points_at(sites), rings[at]), pick(points_at(vertices), (old rings)[at]))
+  } by {
+    prove pick(points_at(sites), pick(ranks, (old rings)[at]))
+      == pick(points_at(vertices), (old rings)[at])
+    picking_keeps_rotation(points_at(sites), rings[at], pick(ranks, (old rings)[at]))
   }
 
   rings.sort()
+  prove every turned in rings {
+    any ring in old rings {
+      is_rotation(pick(points_at(sites), turned), pick(points_at(vertices), ring))
+    }
+  }
+
   indexes = sites.map(site => site.index)
-  prove pick(points, indexes) == sites.map(site => site.point)
+  prove pick(points, indexes) == points_at(sites)
   Surface { corners: indexes, faces: faces_of(rings, sites) }
 }
 
 // Returns the vertices that are in some ring, in the order of their points.
 fn sorted_corners(vertices: [Site], rings: [List<Int>]) -> List<Int> {
-  claim every vertex in result { 0 <= vertex < vertices.size }
+  claim are_below(result, vertices.size), are_distinct(result)
+  claim every j in 0..result.size {
+    every i in 0..j { vertices[result[i]].point <= vertices[result[j]].point }
+  }
+
   claim every ring in rings {
     every vertex in ring { result.has(vertex) }
   }
@@ -179,7 +236,7 @@ fn sorted_corners(vertices: [Site], rings: [List<Int>]) -> List<Int> {
 
 // Replaces each vertex with its rank, and turns the ring so that the least comes first.
 fn renumber(edit ring: List<Int>, ranks: [Int]) {
-  proved require every vertex in ring { 0 <= vertex < ranks.size }
+  proved require are_below(ring, ranks.size)
   claim is_rotation(ring, pick(ranks, old ring))
 
   for edit vertex in ring { vertex = ranks[vertex] }
@@ -188,20 +245,18 @@ fn renumber(edit ring: List<Int>, ranks: [Int]) {
 }
 
 fn faces_of(take rings: List<List<Int>>, sites: [Site]) -> List<Face> {
-  proved require every ring in rings {
-    every rank in ring { 0 <= rank < sites.size }
-  }
+  proved require every ring in rings { are_below(ring, sites.size) }
 
   claim result.size == old rings.size
   claim every at, face in result {
-    face.corners == (old rings)[at] and face.fits(sites.map(site => site.point))
+    face.corners == (old rings)[at] and face.fits(points_at(sites))
   }
 
   var faces = List<Face>()
   for done, ring in take rings {
     invariant faces.size == done
     invariant every at, face in faces {
-      face.corners == (old rings)[at] and face.fits(sites.map(site => site.point))
+      face.corners == (old rings)[at] and face.fits(points_at(sites))
     }
 
     plane = Plane.through(sites[ring[0]].point, sites[ring[1]].point, sites[ring[2]].point)

@@ -42,3 +42,40 @@ pub spec fn is_flat(points: [Point3]) -> Bool {
   opaque
   any direction: Direction3 { is_normal_to(points, direction) }
 }
+
+// Whether a point is farther in a direction than all of the points are.
+pub spec fn is_beyond(points: [Point3], direction: Direction3, point: Point3) -> Bool {
+  every other in points { along(direction, other) < along(direction, point) }
+}
+
+// Whether a point is in the convex hull of the points, which means that no plane separates them.
+pub spec fn encloses(points: [Point3], point: Point3) -> Bool {
+  opaque
+  every direction: Direction3 { not is_beyond(points, direction, point) }
+}
+
+// Whether a point is farther in a direction than any different one of the points is.
+pub spec fn leads(points: [Point3], direction: Direction3, point: Point3) -> Bool {
+  every other in points {
+    other == point or along(direction, other) < along(direction, point)
+  }
+}
+
+// Whether the hull of the points would lose this one if it were dropped.
+pub spec fn is_needed(points: [Point3], point: Point3) -> Bool {
+  opaque
+  any direction: Direction3 { leads(points, direction, point) }
+}
+
+// Whether the corners are exactly the points that are needed, and hold all the others.
+pub spec fn is_hull_of(corners: [Point3], points: [Point3]) -> Bool {
+  (every point in points { encloses(corners, point) })
+    and (every corner in corners { points.has(corner) and is_needed(points, corner) })
+    and every point in points { corners.has(point) or not is_needed(points, point) }
+}
+
+pub spec fn is_ascending(corners: [Point3]) -> Bool {
+  every j in 0..corners.size {
+    every i in 0..j { corners[i] < corners[j] }
+  }
+}

@@ -1,7 +1,10 @@
 // Facts of solid geometry, which say nothing about any algorithm.
 
-import ../points { Point3 }
-import ../terms3 { Direction3, along, cross, is_flat, is_normal_to, volume, zero }
+import ../points { Point3, Safe3 }
+import ../terms3 {
+  Direction3, along, cross, encloses, is_beyond, is_flat, is_hull_of, is_needed, is_normal_to,
+  leads, volume, zero,
+}
 
 pub proof fn cross_is_normal(a: Point3, b: Point3, c: Point3) {
   claim along(cross(a, b, c), b) == along(cross(a, b, c), a)
@@ -104,4 +107,143 @@ pub proof fn fewer_are_flat(points: [Point3], fewer: [Point3]) {
   claim is_flat(fewer)
 
   prove every n: Direction3 { is_normal_to(fewer, n) or not is_normal_to(points, n) }
+}
+
+pub proof fn fewer_enclose_less(points: [Point3], fewer: [Point3], point: Point3) {
+  require encloses(fewer, point), every each in fewer { points.has(each) }
+  claim encloses(points, point)
+
+  prove every d: Direction3 { not is_beyond(points, d, point) } by {
+    prove not is_beyond(fewer, d, point)
+  }
+}
+
+// A needed point can't be left out of corners that hold it.
+pub proof fn is_hull_if_it_encloses(corners: [Point3], points: [Point3]) {
+  require every point in points { encloses(corners, point) }
+  require every corner in corners { points.has(corner) and is_needed(points, corner) }
+  claim is_hull_of(corners, points)
+}
+
+// Within the coordinate limit, going along this is the same as going up the order of points.
+spec fn ascending() -> Direction3 { Direction3 { x: 1 << 64, y: 1 << 32, z: 1 } }
+
+spec fn descending() -> Direction3 { Direction3 { x: -(1 << 64), y: -(1 << 32), z: -1 } }
+
+proof fn ascending_keeps_order(a: Safe3, b: Safe3) {
+  claim (a < b) == (along(ascending(), a) < along(ascending(), b))
+  claim (a < b) == (along(descending(), a) > along(descending(), b))
+}
+
+proof fn proportional_signs(first: Int, second: Int, u: Int, v: Int) {
+  require u > 0, v > 0, first * v == second * u
+  claim (first > 0) == (second > 0), (first < 0) == (second < 0)
+}
+
+proof fn zero_together(a: Int, b: Int, c: Int, d: Int) {
+  require a * d == b * c
+  claim if a == 0 and c != 0 { b == 0 }
+  claim if c == 0 and a != 0 { d == 0 }
+}
+
+// Two steps up one line first differ in the same coordinate.
+proof fn start_together(a: Point3, p: Point3, b: Point3) {
+  require a < p < b
+  require (p.x - a.x) * (b.y - p.y) == (p.y - a.y) * (b.x - p.x)
+  require (p.y - a.y) * (b.z - p.z) == (p.z - a.z) * (b.y - p.y)
+  require (p.x - a.x) * (b.z - p.z) == (p.z - a.z) * (b.x - p.x)
+  claim (a.x == p.x) == (p.x == b.x), a.x != p.x or (a.y == p.y) == (p.y == b.y)
+
+  zero_together(p.x - a.x, p.y - a.y, b.x - p.x, b.y - p.y)
+  zero_together(p.y - a.y, p.z - a.z, b.y - p.y, b.z - p.z)
+  zero_together(p.x - a.x, p.z - a.z, b.x - p.x, b.z - p.z)
+}
+
+proof fn within_segment(d: Direction3, a: Point3, p: Point3, b: Point3) {
+  require cross(a, b, p) == zero(), a < p < b
+  claim along(d, p) <= max(along(d, a), along(d, b))
+
+  n = cross(a, b, p)
+  (first, second) = (along(d, p) - along(d, a), along(d, b) - along(d, p))
+  prove (p.x - a.x) * (b.y - p.y) - (p.y - a.y) * (b.x - p.x) == -n.z
+  prove (p.y - a.y) * (b.z - p.z) - (p.z - a.z) * (b.y - p.y) == -n.x
+  prove (p.z - a.z) * (b.x - p.x) - (p.x - a.x) * (b.z - p.z) == -n.y
+  prove first * (b.x - p.x) - second * (p.x - a.x) == d.y * n.z - d.z * n.y
+  prove first * (b.y - p.y) - second * (p.y - a.y) == d.z * n.x - d.x * n.z
+  prove first * (b.z - p.z) - second * (p.z - a.z) == d.x * n.y - d.y * n.x
+  start_together(a, p, b)
+  if a.x != p.x {
+    proportional_signs(first, second, p.x - a.x, b.x - p.x)
+  } else if a.y != p.y {
+    proportional_signs(first, second, p.y - a.y, b.y - p.y)
+  } else {
+    proportional_signs(first, second, p.z - a.z, b.z - p.z)
+  }
+}
+
+// What a point or a segment holds.
+pub proof fn enclosed_by_ends(corners: [Safe3], a: Safe3, b: Safe3, p: Safe3) {
+  require corners.has(a),
+    corners.has(b),
+    a <= b,
+    every corner in corners { corner == a or corner == b }
+  claim encloses(corners, p) == (a <= p <= b and cross(a, b, p) == zero())
+
+  n = cross(a, b, p)
+  if p > b {
+    ascending_keeps_order(a, p)
+    ascending_keeps_order(b, p)
+    prove is_beyond(corners, ascending(), p)
+  } else if p < a {
+    ascending_keeps_order(p, a)
+    ascending_keeps_order(p, b)
+    prove is_beyond(corners, descending(), p)
+  } else if n != zero() {
+    // This is at right angles to the segment, in one of the shadows where the point is off it.
+    s = if n.x != 0 { n.x.sign() } else if n.y != 0 { n.y.sign() } else { n.z.sign() }
+    d = if n.x != 0 {
+      Direction3 { x: 0, y: s * (a.z - b.z), z: s * (b.y - a.y) }
+    } else if n.y != 0 {
+      Direction3 { x: s * (b.z - a.z), y: 0, z: s * (a.x - b.x) }
+    } else {
+      Direction3 { x: s * (a.y - b.y), y: s * (b.x - a.x), z: 0 }
+    }
+
+    prove along(d, a) == along(d, b) and along(d, a) < along(d, p) by {
+      cases s > 0, n.x != 0, n.y != 0
+    }
+
+    prove is_beyond(corners, d, p)
+  } else {
+    prove every d: Direction3 { not is_beyond(corners, d, p) } by {
+      if a < p < b { within_segment(d, a, p, b) }
+    }
+  }
+}
+
+pub proof fn ends_are_the_hull(corners: [Safe3], a: Safe3, b: Safe3, points: [Safe3]) {
+  require corners.has(a), corners.has(b), every corner in corners { corner == a or corner == b }
+  require points.has(a), points.has(b)
+  require every point in points { a <= point <= b and cross(a, b, point) == zero() }
+  claim is_hull_of(corners, points)
+
+  prove every point in points { encloses(corners, point) } by {
+    enclosed_by_ends(corners, a, b, point)
+  }
+
+  prove every point in points {
+    point == a or along(descending(), point) < along(descending(), a)
+  } by {
+    ascending_keeps_order(a, point)
+  }
+
+  prove every point in points {
+    point == b or along(ascending(), point) < along(ascending(), b)
+  } by {
+    ascending_keeps_order(point, b)
+  }
+
+  prove leads(points, descending(), a), leads(points, ascending(), b)
+
+  is_hull_if_it_encloses(corners, points)
 }

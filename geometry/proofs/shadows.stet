@@ -1,0 +1,163 @@
+// Points that share a plane in space behave just as their shadows do, so what's proved of hulls in
+// the plane carries over to flat ones.
+
+import ../points { Point2, Point3 }
+import ../terms2 { Direction2 }
+import ../terms3 { Direction3, along, zero }
+import ./space
+
+// A way to look at the planes that have some normal, from one side or the other.
+pub spec data View { normal: Direction3, is_mirrored: Bool }
+
+pub spec fn mirror(point: Point2) -> Point2 { Point2 { x: point.y, y: point.x } }
+
+pub spec fn View.show(self, point: Point3) -> Point2 {
+  seen = if @normal.z != 0 {
+    Point2 { x: point.x, y: point.y }
+  } else if @normal.y != 0 {
+    Point2 { x: point.x, y: point.z }
+  } else {
+    Point2 { x: point.y, y: point.z }
+  }
+
+  if @is_mirrored { mirror(seen) } else { seen }
+}
+
+pub spec fn View.show_all(self, points: [Point3]) -> [Point2] { points.map(point => @show(point)) }
+
+// Whether the points are all in the plane that goes through this one.
+pub spec fn View.is_level(self, points: [Point3], point: Point3) -> Bool {
+  @normal != zero() and every other in points { along(@normal, other) == along(@normal, point) }
+}
+
+spec fn View.lift(self, direction: Direction2) -> Direction3 {
+  (u, v) = if @is_mirrored { (direction.y, direction.x) } else { (direction.x, direction.y) }
+  if @normal.z != 0 {
+    Direction3 { x: u, y: v, z: 0 }
+  } else if @normal.y != 0 {
+    Direction3 { x: u, y: 0, z: v }
+  } else {
+    Direction3 { x: 0, y: u, z: v }
+  }
+}
+
+proof fn lift_keeps_reach(view: View, direction: Direction2, point: Point3) {
+  claim along(view.lift(direction), point) == terms2.along(direction, view.show(point))
+}
+
+// Takes away enough of the normal to leave nothing along the axis that's dropped.
+spec fn View.flatten(self, d: Direction3) -> Direction2 {
+  n = @normal
+  (u, v, scale) = if n.z != 0 {
+    (d.x * n.z - d.z * n.x, d.y * n.z - d.z * n.y, n.z)
+  } else if n.y != 0 {
+    (d.x * n.y - d.y * n.x, d.z * n.y, n.y)
+  } else {
+    (d.y * n.x, d.z * n.x, n.x)
+  }
+
+  (x, y) = if scale > 0 { (u, v) } else { (-u, -v) }
+  if @is_mirrored { Direction2 { x: y, y: x } } else { Direction2 { x, y } }
+}
+
+proof fn flatten_keeps_order(view: View, d: Direction3, p: Point3, q: Point3) {
+  require view.normal != zero(), along(view.normal, p) == along(view.normal, q)
+  claim if along(d, p) < along(d, q) {
+    terms2.along(view.flatten(d), view.show(p)) < terms2.along(view.flatten(d), view.show(q))
+  }
+
+  n = view.normal
+  (scale, part) = if n.z != 0 { (n.z, d.z) } else if n.y != 0 { (n.y, d.y) } else { (n.x, d.x) }
+  gain = terms2.along(view.flatten(d), view.show(q)) - terms2.along(view.flatten(d), view.show(p))
+  prove (if scale > 0 { gain } else { -gain })
+      == scale * (along(d, q) - along(d, p)) - part * (along(n, q) - along(n, p)) by {
+    cases n.z != 0, n.y != 0, scale > 0, view.is_mirrored
+  }
+
+  keeps_sign(gain, scale, along(d, q) - along(d, p))
+}
+
+proof fn keeps_sign(gain: Int, scale: Int, lead: Int) {
+  require scale != 0, (if scale > 0 { gain } else { -gain }) == scale * lead
+  claim if lead > 0 { gain > 0 }
+}
+
+pub proof fn shadows_are_distinct(view: View, p: Point3, q: Point3) {
+  require view.normal != zero(), along(view.normal, p) == along(view.normal, q)
+  claim (view.show(p) == view.show(q)) == (p == q)
+}
+
+pub proof fn encloses_as_shadow(view: View, corners: [Point3], point: Point3) {
+  require view.is_level(corners, point)
+  claim terms3.encloses(corners, point) == terms2.encloses(view.show_all(corners), view.show(point))
+
+  seen = view.show_all(corners)
+  if terms3.encloses(corners, point) {
+    prove every d: Direction2 { not terms2.is_beyond(seen, d, view.show(point)) } by {
+      prove every at in 0..corners.size {
+        along(view.lift(d), corners[at]) < along(view.lift(d), point)
+      } by {
+        lift_keeps_reach(view, d, corners[at])
+        lift_keeps_reach(view, d, point)
+        prove seen[at] == view.show(corners[at])
+      }
+
+      prove terms3.is_beyond(corners, view.lift(d), point)
+    }
+  }
+
+  if terms2.encloses(seen, view.show(point)) {
+    prove every d: Direction3 { not terms3.is_beyond(corners, d, point) } by {
+      prove every at in 0..seen.size {
+        terms2.along(view.flatten(d), seen[at]) < terms2.along(view.flatten(d), view.show(point))
+      } by {
+        flatten_keeps_order(view, d, corners[at], point)
+      }
+
+      prove terms2.is_beyond(seen, view.flatten(d), view.show(point))
+    }
+  }
+}
+
+proof fn needed_as_shadow(view: View, points: [Point3], point: Point3) {
+  require view.is_level(points, point), terms2.is_needed(view.show_all(points), view.show(point))
+  claim terms3.is_needed(points, point)
+
+  seen = view.show_all(points)
+  if not terms3.is_needed(points, point) {
+    prove every d: Direction2 { not terms2.leads(seen, d, view.show(point)) } by {
+      prove every at in 0..points.size {
+        points[at] == point or along(view.lift(d), points[at]) < along(view.lift(d), point)
+      } by {
+        lift_keeps_reach(view, d, points[at])
+        lift_keeps_reach(view, d, point)
+        shadows_are_distinct(view, points[at], point)
+        prove seen[at] == view.show(points[at])
+      }
+
+      prove terms3.leads(points, view.lift(d), point)
+    }
+  }
+}
+
+// The corners may be the ring's points in any order.
+pub proof fn hull_as_shadow(view: View, corners: [Point3], ring: [Point3], points: [Point3]) {
+  require points.size > 0, view.is_level(points, points[0])
+  require terms2.is_hull_of(view.show_all(ring), view.show_all(points))
+  require every point in ring { points.has(point) and corners.has(point) }
+  require every corner in corners { ring.has(corner) }
+  claim terms3.is_hull_of(corners, points)
+
+  prove every at, point in points { terms3.encloses(corners, point) } by {
+    prove view.show_all(points)[at] == view.show(point)
+    encloses_as_shadow(view, ring, point)
+    space.fewer_enclose_less(corners, ring, point)
+  }
+
+  prove every at, point in ring { terms3.is_needed(points, point) } by {
+    prove view.show_all(ring)[at] == view.show(point)
+    needed_as_shadow(view, points, point)
+  }
+
+  space.is_hull_if_it_encloses(corners, points)
+}
