@@ -8,6 +8,7 @@ pub module
 import ./geometry/outline
 import ./geometry/points as geometry { Safe2, Safe3 }
 import ./geometry/proofs/plane
+import ./geometry/proofs/space
 import ./geometry/surface
 import ./geometry/terms2
 import ./geometry/terms3
@@ -197,7 +198,7 @@ pub type Hull3<Tag: Owned + Copy = ()> {
   points: List<Safe3>,
 }
   claim points_of(@corners) == @points
-  claim every face in @faces { face.fits(@points) }
+  claim surface.is_locatable(@points, @faces)
   claim (@faces.size <= 2) == terms3.is_flat(@points)
 
 Hull3 is Equal
@@ -320,11 +321,16 @@ pub fn Hull3.locate(self, point: Point3) -> Location {
   spec corners = points_of(@corners)
 
   claim if not point.is_in_range() { result == :outside }
+  claim if @shape() != :solid {
+    result == if terms3.encloses(corners, point) { :on } else { :outside }
+  }
+
   claim if point.is_in_range() and @shape() == :solid {
     (result == :outside) == (any face in @faces { face.height(corners, point) > 0 })
       and (result == :inside) == every face in @faces { face.height(corners, point) < 0 }
   }
 
+  proof if not point.is_in_range() { space.enclosed_is_in_range(@points, point) }
   if point.is_in_range() { surface.locate(@points, @faces, point) } else { :outside }
 }
 

@@ -9,11 +9,14 @@ import ./points {
   Location, Plane, Point2, Point3, Safe2, Safe3, are_in_line, is_first, normal_of, pick, reach3,
   turn,
 }
+import ./proofs/plane
 import ./proofs/shadows { View }
 import ./proofs/space
 import ./span
 import ./terms2
-import ./terms3 { along, cross, direction_of, is_ascending, is_flat, is_hull_of, volume, zero }
+import ./terms3 {
+  along, cross, direction_of, encloses, is_ascending, is_flat, is_hull_of, volume, zero,
+}
 
 // A convex polygon on the surface of a hull.
 pub data Face {
@@ -38,6 +41,22 @@ pub spec fn Face.height(self, corners: [Point3], point: Point3) -> Int {
   volume(corners[@corners[0]], corners[@corners[1]], corners[@corners[2]], point)
 }
 
+// Whether a face is a convex polygon that has all of the corners.
+internal spec fn Face.is_rim_of(self, corners: [Point3]) -> Bool {
+  opaque
+  @fits(corners)
+    and front_view(@plane.normal).sees_polygon(pick(corners, @corners))
+    and every corner in corners { pick(corners, @corners).has(corner) }
+}
+
+// What locate relies on. A flat hull's faces are complete, but of a solid's it knows only that each
+// is in the plane of its corners.
+pub spec fn is_locatable(corners: [Point3], faces: [Face]) -> Bool {
+  (every face in faces { face.fits(corners) })
+    and (faces.size > 2 or is_ascending(corners))
+    and (faces.size > 2 or corners.size < 3 or (faces.size == 2 and faces[0].is_rim_of(corners)))
+}
+
 // Corners are given as positions in the input, in the order of their points. Faces are in the order
 // of their lists of corners.
 pub data Surface { corners: List<Int>, faces: List<Face> }
@@ -57,6 +76,7 @@ pub spec fn Surface.wraps(self, points: [Point3]) -> Bool {
 // Of equal points, it chooses the first.
 pub fn of(points: [Safe3]) -> Surface {
   claim result.fits(points)
+  claim is_locatable(pick(points, result.corners), result.faces)
   claim (result.faces.size <= 2) == is_flat(points)
   claim is_flat(pick(points, result.corners)) == is_flat(points)
   claim if is_flat(points) { result.wraps(points) }
@@ -108,6 +128,7 @@ fn of_solid(points: [Safe3], seed: [Int; 4]) -> Surface {
 fn of_polygon(points: [Safe3], normal: Point3) -> Surface {
   proved require points.size > 0, front_view(normal).is_level(points, points[0])
   claim result.fits(points), result.faces.size == 2, result.wraps(points)
+  claim result.faces[0].is_rim_of(pick(points, result.corners))
 
   seen = points.map(point => shadow(point, normal))
   indexes = outline.corner_indexes(seen)
@@ -123,6 +144,7 @@ fn of_polygon(points: [Safe3], normal: Point3) -> Surface {
   prove is_rotation(surface.ring(points, 0), ring)
     or is_rotation(surface.ring(points, 0), ring.reversed())
   proof polygon_wraps(surface, front_view(normal), indexes, points)
+  proof polygon_has_rim(surface, front_view(normal), indexes, points)
   surface
 }
 
@@ -328,7 +350,11 @@ fn drop_straight_vertices(edit ring: List<Int>, mesh: Mesh) {
 }
 
 pub fn locate(corners: [Safe3], faces: [Face], point: Safe3) -> Location {
-  proved require every face in faces { face.fits(corners) }
+  proved require is_locatable(corners, faces)
+  claim if faces.size <= 2 {
+    result == if encloses(corners, point) { :on } else { :outside }
+  }
+
   claim if faces.size > 2 {
     (result == :outside) == (any face in faces { face.height(corners, point) > 0 })
       and (result == :inside) == every face in faces { face.height(corners, point) < 0 }
@@ -339,6 +365,11 @@ pub fn locate(corners: [Safe3], faces: [Face], point: Safe3) -> Location {
   }
 
   if faces.size > 2 { return locate_in_solid(faces, point) }
+  proof if corners.size == 0 { prove terms3.is_beyond(corners, zero(), point) }
+  proof if 1 <= corners.size <= 2 {
+    space.enclosed_by_ends(corners, corners[0], corners[corners.size - 1], point)
+  }
+
   is_on = match corners {
     [] => false
     [only] => point == only
@@ -367,13 +398,29 @@ fn locate_in_solid(faces: [Face], point: Safe3) -> Location {
 // The face's shadow may go either way round, but only a point outside it is to the left of one edge
 // and to the right of another.
 fn is_on_face(corners: [Safe3], face: Face, point: Safe3) -> Bool {
+  proved require face.fits(corners), face.is_rim_of(corners)
+  claim result == encloses(corners, point)
+
+  proof enclosed_by_rim(corners, face, point)
   if not face.plane.holds(point) { return false }
   normal = face.plane.normal
   var start = shadow(corners[face.corners[face.corners.size - 1]], normal)
   var is_left = false, is_right = false
-  for corner in face.corners {
+  spec ring = front_view(normal).show_all(pick(corners, face.corners))
+  spec seen = front_view(normal).show(point)
+  for at, corner in face.corners {
+    invariant start == ring[terms2.preceding(at, ring.size)]
+    invariant is_left == any edge in 0..ring.size {
+      terms2.following(edge, ring.size) < at and terms2.side_of(ring, edge, seen) > 0
+    }
+
+    invariant is_right == any edge in 0..ring.size {
+      terms2.following(edge, ring.size) < at and terms2.side_of(ring, edge, seen) < 0
+    }
+
     end = shadow(corners[corner], normal)
     side = turn(start, end, shadow(point, normal))
+    prove side == terms2.side_of(ring, terms2.preceding(at, ring.size), seen)
     if side > 0 { is_left = true } else if side < 0 { is_right = true }
     start = end
   }

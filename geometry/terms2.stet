@@ -45,6 +45,10 @@ pub spec fn following(at: Int, size: Int) -> Int {
   if at + 1 < size { at + 1 } else { 0 }
 }
 
+pub spec fn preceding(at: Int, size: Int) -> Int {
+  if at > 0 { at - 1 } else { size - 1 }
+}
+
 // Where a point is in relation to the edge that starts at a corner. It's positive on the left.
 pub spec fn side_of(corners: [Point2], edge: Int, point: Point2) -> Int {
   require 0 <= edge < corners.size
@@ -57,18 +61,22 @@ pub spec fn surrounds(corners: [Point2], point: Point2) -> Bool {
   corners.size >= 3 and every edge in 0..corners.size { side_of(corners, edge, point) > 0 }
 }
 
-// Whether the corners are distinct, start with the least, and go counterclockwise around a convex
-// shape with no three in line.
+// Whether the corners go counterclockwise around a convex shape, with no three in line.
+pub spec fn is_convex(corners: [Point2]) -> Bool {
+  every edge in 0..corners.size {
+    every at in 0..corners.size {
+      at == edge or at == following(edge, corners.size) or side_of(corners, edge, corners[at]) > 0
+    }
+  }
+}
+
+// Whether the corners are convex and distinct, and start with the least.
 pub spec fn is_outline(corners: [Point2]) -> Bool {
   (every corner in corners { corners[0] <= corner })
     and (every j in 0..corners.size {
       every i in 0..j { corners[i] != corners[j] }
     })
-    and every edge in 0..corners.size {
-      every at in 0..corners.size {
-        at == edge or at == following(edge, corners.size) or side_of(corners, edge, corners[at]) > 0
-      }
-    }
+    and is_convex(corners)
 }
 
 // Whether the corners are exactly the points that are needed, and hold all the others.
@@ -76,4 +84,10 @@ pub spec fn is_hull_of(corners: [Point2], points: [Point2]) -> Bool {
   (every point in points { encloses(corners, point) })
     and (every corner in corners { points.has(corner) and is_needed(points, corner) })
     and every point in points { corners.has(point) or not is_needed(points, point) }
+}
+
+// Whether a point is to the left of one edge and to the right of another.
+pub spec fn straddles(corners: [Point2], point: Point2) -> Bool {
+  (any edge in 0..corners.size { side_of(corners, edge, point) > 0 })
+    and any edge in 0..corners.size { side_of(corners, edge, point) < 0 }
 }

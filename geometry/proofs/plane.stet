@@ -2,8 +2,8 @@
 
 import ../points { Point2, Safe2 }
 import ../terms2 {
-  Direction2, following, along, area, encloses, is_beyond, is_hull_of, is_needed, is_outline, leads,
-  side_of, surrounds,
+  Direction2, following, along, area, encloses, is_beyond, is_convex, straddles, preceding,
+  is_hull_of, is_needed, is_outline, leads, side_of, surrounds,
 }
 
 pub proof fn area_turns(a: Point2, b: Point2, c: Point2) {
@@ -194,12 +194,12 @@ proof fn within_angle(d: Direction2, a: Point2, v: Point2, b: Point2, p: Point2)
 }
 
 pub proof fn fenced_is_enclosed(corners: [Point2], point: Point2) {
-  require is_outline(corners), corners.size >= 3, is_fenced(corners, point)
+  require is_convex(corners), corners.size >= 3, is_fenced(corners, point)
   claim encloses(corners, point)
 
   prove every d: Direction2 { not is_beyond(corners, d, point) } by {
     best = find_best(corners, d)
-    before = if best == 0 { corners.size - 1 } else { best - 1 }
+    before = preceding(best, corners.size)
     next = following(best, corners.size)
     prove side_of(corners, before, corners[next]) > 0
     prove side_of(corners, before, point) >= 0 and side_of(corners, best, point) >= 0
@@ -235,7 +235,7 @@ pub proof fn is_hull_if_it_encloses(corners: [Point2], points: [Point2]) {
 }
 
 pub proof fn outside_an_edge(corners: [Point2], edge: Int, point: Point2) {
-  require is_outline(corners), 0 <= edge < corners.size, side_of(corners, edge, point) < 0
+  require is_convex(corners), 0 <= edge < corners.size, side_of(corners, edge, point) < 0
   claim not encloses(corners, point)
 
   (start, end) = (corners[edge], corners[following(edge, corners.size)])
@@ -467,5 +467,80 @@ pub proof fn fewer_enclose_less(points: [Point2], fewer: [Point2], point: Point2
 
   prove every d: Direction2 { not is_beyond(points, d, point) } by {
     prove not is_beyond(fewer, d, point)
+  }
+}
+
+proof fn opposite_angle(d: Direction2, a: Point2, v: Point2, b: Point2, p: Point2) {
+  require area(a, v, b) > 0, area(a, v, p) <= 0, area(v, b, p) <= 0
+  require along(d, a) <= along(d, v), along(d, b) <= along(d, v)
+  claim along(d, p) >= along(d, v)
+
+  balance(d, v, a, b, p)
+  area_turns(a, v, b)
+  area_turns(a, v, p)
+  if along(d, p) < along(d, v) {
+    positive_sum(
+      -area(v, b, p),
+      -area(a, v, p),
+      area(a, v, b),
+      along(d, v) - along(d, a),
+      along(d, v) - along(d, b),
+      along(d, v) - along(d, p),
+    )
+  }
+}
+
+// A point that's to the right of an edge is to the left of one at the corner farthest from that
+// edge.
+proof fn outside_straddles(corners: [Point2], edge: Int, point: Point2) {
+  require is_convex(corners),
+    corners.size >= 3,
+    0 <= edge < corners.size,
+    side_of(corners, edge, point) < 0
+  claim straddles(corners, point)
+
+  (start, end) = (corners[edge], corners[following(edge, corners.size)])
+  inward = outward(end, start)
+  best = find_best(corners, inward)
+  before = preceding(best, corners.size)
+  next = following(best, corners.size)
+  along_outward(end, start, point)
+  area_turns(start, end, point)
+  prove along(inward, point) < along(inward, corners[best])
+  prove side_of(corners, before, corners[next]) > 0
+  if side_of(corners, before, point) <= 0 and side_of(corners, best, point) <= 0 {
+    opposite_angle(inward, corners[before], corners[best], corners[next], point)
+  }
+}
+
+pub proof fn enclosed_unless_it_straddles(corners: [Point2], point: Point2) {
+  require is_convex(corners), corners.size >= 3
+  claim encloses(corners, point) == not straddles(corners, point)
+
+  if is_fenced(corners, point) { fenced_is_enclosed(corners, point) }
+  prove every edge in 0..corners.size {
+    side_of(corners, edge, point) >= 0
+      or (straddles(corners, point) and not encloses(corners, point))
+  } by {
+    outside_straddles(corners, edge, point)
+    outside_an_edge(corners, edge, point)
+  }
+}
+
+pub proof fn rotation_is_convex(turned: [Point2], ring: [Point2], start: Int) {
+  require is_convex(ring), 0 <= start < ring.size, turned == ring[start..] + ring[..start]
+  claim is_convex(turned)
+
+  size = ring.size
+  prove every edge in 0..size {
+    every at in 0..size {
+      at == edge or at == following(edge, size) or side_of(turned, edge, turned[at]) > 0
+    }
+  } by {
+    old_edge = if edge + start < size { edge + start } else { edge + start - size }
+    old_at = if at + start < size { at + start } else { at + start - size }
+    prove turned[edge] == ring[old_edge], turned[at] == ring[old_at]
+    prove turned[following(edge, size)] == ring[following(old_edge, size)]
+    prove side_of(ring, old_edge, ring[old_at]) > 0
   }
 }

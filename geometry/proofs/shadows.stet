@@ -2,8 +2,9 @@
 // the plane carries over to flat ones.
 
 import ../points { Point2, Point3 }
-import ../terms2 { Direction2 }
-import ../terms3 { Direction3, along, zero }
+import ../terms2 { Direction2, area, following, is_convex, side_of, straddles }
+import ../terms3 { Direction3, along, cross, zero }
+import ./plane
 import ./space
 
 // A way to look at the planes that have some normal, from one side or the other.
@@ -160,4 +161,125 @@ pub proof fn hull_as_shadow(view: View, corners: [Point3], ring: [Point3], point
   }
 
   space.is_hull_if_it_encloses(corners, points)
+}
+
+pub spec fn View.other_side(self) -> View {
+  View { normal: @normal, is_mirrored: not @is_mirrored }
+}
+
+proof fn mirror_flips_area(view: View, a: Point3, b: Point3, c: Point3) {
+  other = view.other_side()
+  claim area(other.show(a), other.show(b), other.show(c))
+    == -area(view.show(a), view.show(b), view.show(c))
+
+  mirrored_area(view.show(a), view.show(b), view.show(c))
+}
+
+proof fn mirrored_area(a: Point2, b: Point2, c: Point2) {
+  claim area(mirror(a), mirror(b), mirror(c)) == -area(a, b, c)
+}
+
+pub proof fn reversal_is_convex(view: View, ring: [Point3]) {
+  require is_convex(view.show_all(ring))
+  claim is_convex(view.other_side().show_all(ring.reversed()))
+
+  (size, front, back) =
+    (ring.size, view.show_all(ring), view.other_side().show_all(ring.reversed()))
+  prove every edge in 0..size {
+    every at in 0..size {
+      at == edge or at == following(edge, size) or side_of(back, edge, back[at]) > 0
+    }
+  } by {
+    (start, end, corner) = (size - 1 - following(edge, size), size - 1 - edge, size - 1 - at)
+    prove following(start, size) == end, side_of(front, start, front[corner]) > 0
+    prove back[edge] == mirror(front[end]),
+      back[following(edge, size)] == mirror(front[start]),
+      back[at] == mirror(front[corner])
+    mirrored_area(front[end], front[start], front[corner])
+    plane.area_turns(front[start], front[end], front[corner])
+  }
+}
+
+// Whether a ring is flat and convex, going either way round as seen in a view.
+pub spec fn View.sees_polygon(self, ring: [Point3]) -> Bool {
+  opaque
+  ring.size >= 3
+    and @is_level(ring, ring[0])
+    and (is_convex(@show_all(ring)) or is_convex(@other_side().show_all(ring)))
+}
+
+// A polygon's own normal gives the same view of it as any other.
+pub proof fn own_normal_sees_polygon(view: View, ring: [Point3]) {
+  require view.sees_polygon(ring), ring.size >= 3
+  claim View {
+    normal: cross(ring[0], ring[1], ring[2]),
+    is_mirrored: view.is_mirrored,
+  }.sees_polygon(ring)
+
+  (a, b, c) = (ring[0], ring[1], ring[2])
+  own = View { normal: cross(a, b, c), is_mirrored: view.is_mirrored }
+  mirror_flips_area(view, a, b, c)
+  prove side_of(view.show_all(ring), 0, view.show_all(ring)[2]) > 0
+    or side_of(view.other_side().show_all(ring), 0, view.other_side().show_all(ring)[2]) > 0
+  shadow_area_is_in_normal(view, a, b, c)
+  space.level_is_parallel(view.normal, a, b, c)
+  parallel_have_same_zeros(view.normal, own.normal)
+  prove every point in ring { along(own.normal, point) == along(own.normal, a) } by {
+    space.parallel_are_level_together(view.normal, own.normal, point, a)
+  }
+
+  prove own.show_all(ring) == view.show_all(ring)
+  prove own.other_side().show_all(ring) == view.other_side().show_all(ring)
+}
+
+proof fn shadow_area_is_in_normal(view: View, a: Point3, b: Point3, c: Point3) {
+  claim cross(a, b, c) != zero() or area(view.show(a), view.show(b), view.show(c)) == 0 by {
+    cases view.normal.z != 0, view.normal.y != 0, view.is_mirrored
+  }
+}
+
+proof fn parallel_have_same_zeros(m: Direction3, n: Direction3) {
+  require space.are_parallel(m, n), m != zero(), n != zero()
+  claim (m.z == 0) == (n.z == 0), (m.y == 0) == (n.y == 0)
+
+  space.zero_together(m.z, m.x, n.z, n.x)
+  space.zero_together(m.x, m.z, n.x, n.z)
+  space.zero_together(m.z, m.y, n.z, n.y)
+  space.zero_together(m.y, m.z, n.y, n.z)
+  space.zero_together(m.y, m.x, n.y, n.x)
+  space.zero_together(m.x, m.y, n.x, n.y)
+}
+
+pub proof fn enclosed_by_polygon(view: View, ring: [Point3], point: Point3) {
+  require view.sees_polygon(ring), ring.size >= 3
+  claim terms3.encloses(ring, point)
+    == (along(view.normal, point) == along(view.normal, ring[0])
+      and not straddles(view.show_all(ring), view.show(point)))
+
+  (n, other) = (view.normal, view.other_side())
+  if along(n, point) > along(n, ring[0]) {
+    prove terms3.is_beyond(ring, n, point)
+  } else if along(n, point) < along(n, ring[0]) {
+    prove terms3.is_beyond(ring, Direction3 { x: -n.x, y: -n.y, z: -n.z }, point)
+  } else if is_convex(view.show_all(ring)) {
+    encloses_as_shadow(view, ring, point)
+    plane.enclosed_unless_it_straddles(view.show_all(ring), view.show(point))
+  } else {
+    encloses_as_shadow(other, ring, point)
+    plane.enclosed_unless_it_straddles(other.show_all(ring), other.show(point))
+    straddles_from_both_sides(view, ring, point)
+  }
+}
+
+proof fn straddles_from_both_sides(view: View, ring: [Point3], point: Point3) {
+  other = view.other_side()
+  claim straddles(other.show_all(ring), other.show(point))
+    == straddles(view.show_all(ring), view.show(point))
+
+  prove every edge in 0..ring.size {
+    side_of(other.show_all(ring), edge, other.show(point))
+      == -side_of(view.show_all(ring), edge, view.show(point))
+  } by {
+    mirror_flips_area(view, ring[edge], ring[following(edge, ring.size)], point)
+  }
 }

@@ -140,7 +140,7 @@ proof fn proportional_signs(first: Int, second: Int, u: Int, v: Int) {
   claim (first > 0) == (second > 0), (first < 0) == (second < 0)
 }
 
-proof fn zero_together(a: Int, b: Int, c: Int, d: Int) {
+pub proof fn zero_together(a: Int, b: Int, c: Int, d: Int) {
   require a * d == b * c
   claim if a == 0 and c != 0 { b == 0 }
   claim if c == 0 and a != 0 { d == 0 }
@@ -246,4 +246,16 @@ pub proof fn ends_are_the_hull(corners: [Safe3], a: Safe3, b: Safe3, points: [Sa
   prove leads(points, descending(), a), leads(points, ascending(), b)
 
   is_hull_if_it_encloses(corners, points)
+}
+
+pub proof fn enclosed_is_in_range(corners: [Safe3], point: Point3) {
+  require not point.is_in_range()
+  claim not encloses(corners, point)
+
+  prove is_beyond(corners, Direction3 { x: 1, y: 0, z: 0 }, point)
+    or is_beyond(corners, Direction3 { x: -1, y: 0, z: 0 }, point)
+    or is_beyond(corners, Direction3 { x: 0, y: 1, z: 0 }, point)
+    or is_beyond(corners, Direction3 { x: 0, y: -1, z: 0 }, point)
+    or is_beyond(corners, Direction3 { x: 0, y: 0, z: 1 }, point)
+    or is_beyond(corners, Direction3 { x: 0, y: 0, z: -1 }, point)
 }

@@ -68,3 +68,54 @@ proof fn polygon_wraps(surface: Surface, view: View, indexes: [Int], points: [Po
   prove every point in ring { surface.ring(points, 0).has(point) }
   shadows.hull_as_shadow(view, pick(points, surface.corners), ring, points)
 }
+
+proof fn rotation_is_polygon(view: View, turned: [Point3], ring: [Point3]) {
+  require view.sees_polygon(ring), is_rotation(turned, ring)
+  claim view.sees_polygon(turned)
+
+  seen_from = if terms2.is_convex(view.show_all(ring)) { view } else { view.other_side() }
+  seen = seen_from.show_all(ring)
+  prove every start in 0..ring.size {
+    turned != ring[start..] + ring[..start] or terms2.is_convex(seen_from.show_all(turned))
+  } by {
+    prove seen_from.show_all(turned) == seen[start..] + seen[..start]
+    plane.rotation_is_convex(seen_from.show_all(turned), seen, start)
+  }
+
+  prove turned.size == ring.size, every point in turned { ring.has(point) }
+}
+
+proof fn polygon_has_rim(surface: Surface, view: View, indexes: [Int], points: [Point3]) {
+  require points.size > 0, view.is_level(points, points[0]), not view.is_mirrored
+  require are_below(indexes, points.size), terms2.is_convex(view.show_all(pick(points, indexes)))
+  require surface.fits(points), surface.faces.size > 0
+  require every index in surface.corners { indexes.has(index) }
+  require is_rotation(surface.ring(points, 0), pick(points, indexes))
+    or is_rotation(surface.ring(points, 0), pick(points, indexes).reversed())
+  claim surface.faces[0].is_rim_of(pick(points, surface.corners))
+
+  (front, turned) = (pick(points, indexes), surface.ring(points, 0))
+  ring = if is_rotation(turned, front) { front } else { front.reversed() }
+  rotation_keeps_items(turned, ring)
+  shadows.reversal_is_convex(view, front)
+  prove every point in ring { points.has(point) }
+  prove view.sees_polygon(ring)
+  rotation_is_polygon(view, turned, ring)
+  shadows.own_normal_sees_polygon(view, turned)
+  prove every point in front { turned.has(point) }
+  prove every corner in pick(points, surface.corners) { front.has(corner) }
+}
+
+proof fn enclosed_by_rim(corners: [Point3], face: Face, point: Point3) {
+  require face.fits(corners), face.is_rim_of(corners)
+
+  view = front_view(face.plane.normal)
+  claim encloses(corners, point)
+    == (along(view.normal, point) == face.plane.offset
+      and not terms2.straddles(view.show_all(pick(corners, face.corners)), view.show(point)))
+
+  ring = pick(corners, face.corners)
+  shadows.enclosed_by_polygon(view, ring, point)
+  if encloses(ring, point) { space.fewer_enclose_less(corners, ring, point) }
+  if encloses(corners, point) { space.fewer_enclose_less(ring, corners, point) }
+}
