@@ -225,6 +225,10 @@ pub fn hull3(points: [Point3]) -> Hull3 fails OutOfRange {
   }
 
   claim if succeeds { is_hull3_of(points_of(result.corners), points) }
+  claim if succeeds { result.corners.is_empty() == points.is_empty() }
+  claim if succeeds and terms3.is_flat(points) {
+    every point in points { result.contains(point) }
+  }
 
   items = points.map(point => Tagged { point, tag: () })
   prove points_of(items) == points

@@ -2,7 +2,9 @@
 
 import ./convex { Hull2, Hull3, Point2, Point3, Tagged, points_of }
 import ./geometry/proofs/plane
+import ./geometry/proofs/space
 import ./geometry/terms2 { Direction2, encloses, is_beyond }
+import ./geometry/terms3 { is_flat }
 
 // Neither the order of the points nor repeating them changes the hull.
 pub proof fn order_is_ignored2(points: [Point2], others: [Point2]) {
@@ -63,6 +65,68 @@ pub proof fn no_input_is_farther2(points: [Point2], direction: Point2, point: Po
       Direction2 { x: direction.x, y: direction.y },
       point,
     )
+  }
+}
+
+// In space, the same rules are proved of points that share a plane. For solids they're only tested.
+pub proof fn order_is_ignored3(points: [Point3], others: [Point3]) {
+  require is_flat(points)
+  require every point in points { others.has(point) }, every point in others { points.has(point) }
+  claim if convex.hull3(points) returns a and convex.hull3(others) returns b {
+    a.corners == b.corners
+  }
+
+  space.fewer_are_flat(points, others)
+  if convex.hull3(points) returns a and convex.hull3(others) returns b {
+    space.corners_are_unique(points_of(a.corners), points_of(b.corners), points, others)
+  }
+}
+
+pub proof fn merging_is_the_hull_of_both3(first: [Point3], second: [Point3]) {
+  require first.size + second.size <= Size.max_items(), is_flat(first + second)
+  claim if convex.hull3(first) returns a
+      and convex.hull3(second) returns b
+      and a.merge(b) returns merged
+      and convex.hull3(first + second) returns whole {
+    merged.corners == whole.corners
+  }
+
+  all = first + second
+  space.fewer_are_flat(all, first)
+  space.fewer_are_flat(all, second)
+  if convex.hull3(first) returns a
+      and convex.hull3(second) returns b
+      and a.merge(b) returns merged
+      and convex.hull3(all) returns whole {
+    both = points_of(a.corners + b.corners)
+    prove both == points_of(a.corners) + points_of(b.corners)
+    prove every point in first { terms3.encloses(both, point) } by {
+      space.fewer_enclose_less(both, points_of(a.corners), point)
+    }
+
+    prove every point in second { terms3.encloses(both, point) } by {
+      space.fewer_enclose_less(both, points_of(b.corners), point)
+    }
+
+    space.fewer_are_flat(all, both)
+    space.hull_of_fewer(points_of(merged.corners), both, all)
+    space.corners_are_unique(points_of(merged.corners), points_of(whole.corners), all, all)
+  }
+}
+
+pub proof fn no_input_is_farther3(points: [Point3], direction: Point3, point: Point3) {
+  require is_flat(points), points.has(point)
+  claim if convex.hull3(points) returns hull {
+    hull.farthest(direction) is some(best)
+      and direction.x * (best.point.x - point.x)
+          + direction.y * (best.point.y - point.y)
+          + direction.z * (best.point.z - point.z)
+        >= 0
+  }
+
+  if convex.hull3(points) returns hull {
+    prove terms3.encloses(points_of(hull.corners), point)
+    prove not terms3.is_beyond(points_of(hull.corners), terms3.direction_of(direction), point)
   }
 }
 

@@ -2,8 +2,8 @@
 
 import ../points { Point3, Safe3 }
 import ../terms3 {
-  Direction3, along, cross, encloses, is_beyond, is_flat, is_hull_of, is_needed, is_normal_to,
-  leads, volume, zero,
+  Direction3, along, cross, encloses, is_ascending, is_beyond, is_flat, is_hull_of, is_needed,
+  is_normal_to, leads, volume, zero,
 }
 
 pub proof fn cross_is_normal(a: Point3, b: Point3, c: Point3) {
@@ -258,4 +258,84 @@ pub proof fn enclosed_is_in_range(corners: [Safe3], point: Point3) {
     or is_beyond(corners, Direction3 { x: 0, y: -1, z: 0 }, point)
     or is_beyond(corners, Direction3 { x: 0, y: 0, z: 1 }, point)
     or is_beyond(corners, Direction3 { x: 0, y: 0, z: -1 }, point)
+}
+
+// A corner that leads the others leads all that they hold. If a point were level with it, tilting
+// the direction toward that point would put it beyond them.
+proof fn leads_the_enclosed(corners: [Safe3], d: Direction3, v: Safe3, p: Safe3) {
+  require leads(corners, d, v), encloses(corners, p), p != v
+  claim along(d, p) < along(d, v)
+
+  toward = Direction3 { x: p.x - v.x, y: p.y - v.y, z: p.z - v.z }
+  tilted = Direction3 {
+    x: d.x * (1 << 66) + toward.x,
+    y: d.y * (1 << 66) + toward.y,
+    z: d.z * (1 << 66) + toward.z,
+  }
+
+  prove along(toward, p) - along(toward, v)
+    == toward.x * toward.x + toward.y * toward.y + toward.z * toward.z
+  prove along(toward, p) > along(toward, v)
+  prove along(tilted, p) == along(d, p) * (1 << 66) + along(toward, p)
+  if along(d, p) >= along(d, v) {
+    prove every corner in corners { along(tilted, corner) < along(tilted, p) } by {
+      prove along(tilted, corner) == along(d, corner) * (1 << 66) + along(toward, corner)
+      prove along(toward, corner) < 1 << 63, along(toward, p) > -(1 << 63)
+    }
+
+    prove is_beyond(corners, tilted, p)
+  }
+}
+
+// The hull of some of the points is the hull of them all, if those hold the rest.
+pub proof fn hull_of_fewer(corners: [Point3], fewer: [Point3], points: [Point3]) {
+  require is_hull_of(corners, fewer), every point in fewer { points.has(point) }
+  require every point in points { point.is_in_range() and encloses(fewer, point) }
+  claim is_hull_of(corners, points)
+
+  prove every point in points { encloses(corners, point) } by {
+    enclosing_is_transitive(corners, fewer, point)
+  }
+
+  prove every corner in corners { is_needed(points, corner) } by {
+    prove is_needed(fewer, corner)
+    prove every d: Direction3 { not leads(fewer, d, corner) } by {
+      prove every point in points { point == corner or along(d, point) < along(d, corner) } by {
+        leads_the_enclosed(fewer, d, corner, point)
+      }
+
+      prove leads(points, d, corner)
+    }
+  }
+
+  is_hull_if_it_encloses(corners, points)
+}
+
+proof fn enclosing_is_transitive(outer: [Point3], inner: [Point3], point: Point3) {
+  require encloses(inner, point), every corner in inner { encloses(outer, corner) }
+  claim encloses(outer, point)
+
+  prove every d: Direction3 { not is_beyond(outer, d, point) } by {
+    prove not is_beyond(inner, d, point)
+    prove every corner in inner { not is_beyond(outer, d, corner) }
+  }
+}
+
+// The same points, in any order and however often repeated, have only one list of corners.
+pub proof fn corners_are_unique(a: [Point3], b: [Point3], points: [Point3], others: [Point3]) {
+  require is_ascending(a), is_ascending(b), is_hull_of(a, points), is_hull_of(b, others)
+  require every point in points { others.has(point) }, every point in others { points.has(point) }
+  claim a == b
+
+  prove every corner in a { b.has(corner) } by { still_needed(points, others, corner) }
+  prove every corner in b { a.has(corner) } by { still_needed(others, points, corner) }
+
+  same_members_sorted(a, b, (p, q) => p < q)
+}
+
+proof fn still_needed(points: [Point3], fewer: [Point3], v: Point3) {
+  require is_needed(points, v), every point in fewer { points.has(point) }
+  claim is_needed(fewer, v)
+
+  prove every d: Direction3 { leads(fewer, d, v) or not leads(points, d, v) }
 }
