@@ -65,6 +65,7 @@ fn check_against_model(points: [Point3]) {
 
 // Each face is a convex polygon that faces away from all the points, and together they're closed.
 fn check_faces(hull: Hull3<Int>, points: [Point3]) {
+  expect hull.faces.map(face => face.corners).is_sorted()
   var edges = Set<(Int, Int)>()
   for face in hull.faces {
     ring = face.corners.map(at => hull.corners[at].point)
@@ -172,6 +173,16 @@ test "a larger cloud is closed in by convex faces, and needs all its corners" (s
 
     expect hull.shape() != :solid or meets_in_corners(hull)
   }
+}
+
+// Each new corner of one arc sees a long run of faces along the other.
+test "every point of two interlocked arcs is a corner, and keeps its first tag" {
+  steps = List.filled_by(601, at => at - 300)
+  arcs = steps.map(i => xyz(i, 0, i * i)) + steps.map(i => xyz(0, i, 90_001 - i * i))
+  hull = tagged_hull3(numbered(arcs + arcs.reversed()))
+  expect hull.corners == numbered(arcs).sorted_by(item => item.point)
+  expect arcs.all(point => hull.locate(point) == :on)
+  expect hull.faces.map(face => face.corners).is_sorted()
 }
 
 test "input order never changes the shape" (seed: Int) {
