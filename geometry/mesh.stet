@@ -165,6 +165,11 @@ fn Builder.add_triangle(edit self, vertices: [Int; 3], neighbors: [Int; 3]) -> I
 fn Builder.assign(edit self, site: Site) {
   proved require are_sites_of([site], @points)
 
+  // However many triangles are fresh, a point that's above one of them is kept.
+  claim (any triangle in @fresh {
+    @triangles.get(triangle) is some(owner) and owner.outside.has(site)
+  }) or every triangle in @fresh { not @triangles[triangle].plane.is_below(site.point) }
+
   for triangle in @fresh {
     if @triangles[triangle].plane.is_below(site.point) {
       @triangles[triangle].outside.push(site)
@@ -177,6 +182,10 @@ fn Builder.assign(edit self, site: Site) {
 // to the cache, but leaves long fans of triangles to be rebuilt again and again, which takes
 // quadratic time on a cylinder.
 fn Builder.queue_fresh(edit self) {
+  claim every triangle in old @fresh {
+    @triangles[triangle].outside.is_empty() or @pending.items().has(triangle)
+  }
+
   for triangle in @fresh {
     if not @triangles[triangle].outside.is_empty() { @pending.push_back(triangle) }
   }
