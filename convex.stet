@@ -92,7 +92,6 @@ pub fn hull2(points: [Point2]) -> Hull2 fails OutOfRange {
   }
 
   items = points.map(point => Tagged { point, tag: () })
-  prove points_of(items) == points
   tagged_hull2(items)
 }
 
@@ -127,8 +126,6 @@ fn wrap2<Tag: Owned + Copy>(items: [Tagged<Point2, Tag>], points: [Safe2]) -> Hu
   claim terms2.is_hull_of(points_of(result.corners), points_of(items))
 
   indexes = outline.corner_indexes(points)
-  prove points_of(items) == points
-  prove indexes.map(at => points[at]) == geometry.pick(points, indexes)
   prove points_of(indexes.map(at => items[at])) == geometry.pick(points, indexes)
   Hull2 { corners: indexes.map(at => items[at]), points: indexes.map(at => points[at]) }
 }
@@ -231,7 +228,6 @@ pub fn hull3(points: [Point3]) -> Hull3 fails OutOfRange {
   }
 
   items = points.map(point => Tagged { point, tag: () })
-  prove points_of(items) == points
   tagged_hull3(items)
 }
 

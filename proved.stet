@@ -59,7 +59,6 @@ pub proof fn no_input_is_farther2(points: [Point2], direction: Point2, point: Po
   }
 
   if convex.hull2(points) returns hull {
-    prove encloses(points_of(hull.corners), point)
     prove not is_beyond(
       points_of(hull.corners),
       Direction2 { x: direction.x, y: direction.y },
@@ -125,7 +124,6 @@ pub proof fn no_input_is_farther3(points: [Point3], direction: Point3, point: Po
   }
 
   if convex.hull3(points) returns hull {
-    prove terms3.encloses(points_of(hull.corners), point)
     prove not terms3.is_beyond(points_of(hull.corners), terms3.direction_of(direction), point)
   }
 }

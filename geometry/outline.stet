@@ -5,13 +5,12 @@ part proofs/outline
 
 import ./points { Location, Point2, Safe2, is_first, pick, turn }
 import ./proofs/plane {
-  along_outward, area_turns, enclosed_by_few, outside_an_edge, within_wedge, fenced_is_enclosed,
-  greatest_is_needed, is_fenced, is_hull_if_it_encloses, least_of_farthest_is_needed,
-  member_is_enclosed, needed_are_not_in_line, needed_is_not_surrounded, outward, segment_encloses,
+  area_turns, enclosed_by_few, fenced_is_enclosed, greatest_is_needed, is_hull_if_it_encloses,
+  least_of_farthest_is_needed, needed_are_not_in_line, needed_is_not_surrounded, outside_an_edge,
+  outward, segment_encloses, within_wedge,
 }
 import ./terms2 {
-  Direction2, following, along, area, encloses, is_hull_of, is_needed, is_outline, side_of,
-  surrounds,
+  Direction2, area, encloses, following, is_hull_of, is_needed, is_outline, side_of, surrounds,
 }
 
 // A point, and its position in the input.
@@ -34,25 +33,18 @@ pub fn corner_indexes(points: [Safe2]) -> List<Int> {
   proof least_of_farthest_is_needed(points, Direction2 { x: 0, y: 0 }, points[first])
   proof greatest_is_needed(points, points[last])
   prove is_corner(points, first), is_corner(points, last)
-  if last == first {
-    proof member_is_enclosed(pick(points, [first]), points[first])
-    return [first]
-  }
+  if last == first { return [first] }
 
   prove every point in points {
     area(points[last], points[first], point) == -area(points[first], points[last], point)
-  } by {
-    area_turns(points[first], points[last], point)
   }
 
   proof area_turns(points[first], points[last], points[first])
   proof area_turns(points[first], points[last], points[last])
   var sites = List.filled_by(points.size, index => Site { point: points[index], index })
   var corners: List<Int> = [first]
-  prove every index, point in points { sites[index] == Site { point, index } }
   below = gather_outside(edit sites, points[first], points[last], proof_only(points))
   prove has_all_outside(sites[below..], points, points[last], points[first])
-  spec rest = sites[below..]
   add_corners_between(
     edit sites[..below],
     points[first],
@@ -60,13 +52,10 @@ pub fn corner_indexes(points: [Safe2]) -> List<Int> {
     edit corners,
     proof_only(points),
   )
-  prove sites[below..] == rest
   proof chain_grows(corners, points, last)
   corners.push(last)
-  spec lower = corners
   above =
     below + gather_outside(edit sites[below..], points[last], points[first], proof_only(points))
-  prove sites[below..above] == sites[below..][..above - below]
   add_corners_between(
     edit sites[below..above],
     points[last],
@@ -74,7 +63,6 @@ pub fn corner_indexes(points: [Safe2]) -> List<Int> {
     edit corners,
     proof_only(points),
   )
-  prove corners[0] == first, corners[lower.size - 1] == last
   proof closed_chain_is_outline(corners, points)
   corners
 }
@@ -107,20 +95,13 @@ fn add_corners_between(
   proof area_turns(start, apex.point, apex.point)
   proof area_turns(apex.point, end, apex.point)
   prove has_all_outside(sites, points, start, end)
-  prove has_all_outside(sites[1..], points, start, apex.point)
-  prove has_all_outside(sites[1..], points, apex.point, end)
   spec others = sites[1..]
   before = 1 + gather_outside(edit sites[1..], start, apex.point, points)
-  prove sites[1..before] == sites[1..][..before - 1], sites[before..] == sites[1..][before - 1..]
   proof rest_has_all_outside(others, sites[1..][before - 1..], points, start, apex.point, end)
-  spec left = sites[1..before]
   after = before + gather_outside(edit sites[before..], apex.point, end, points)
-  prove sites[1..before] == left, sites[before..after] == sites[before..][..after - before]
-  spec right = sites[before..after]
 
   // allow(deep-input): the coordinate limit keeps it shallow, as explained above.
   add_corners_between(edit sites[1..before], start, apex.point, edit corners, points)
-  prove sites[before..after] == right
   prove every index in corners {
     points[index] != apex.point and area(apex.point, end, points[index]) >= 0
   }
@@ -140,6 +121,8 @@ fn find_apex(sites: [Site], start: Safe2, end: Safe2) -> Int {
   var best = 0, best_turn = turn(start, end, sites[0].point)
   for at, site in sites {
     invariant 0 <= best < sites.size and best_turn == area(start, end, sites[best].point)
+
+    // The best so far beats every site that has been seen.
     invariant is_apex(sites[..at], start, end, sites[best])
 
     this_turn = turn(start, end, site.point)
@@ -215,11 +198,9 @@ fn locate_in_polygon(corners: [Safe2], point: Safe2) -> Location {
 
   wedge = 1 + corners[2..last].partition_point(corner => turn(hub, corner, point) >= 0)
   at_edge = turn(corners[wedge], corners[wedge + 1], point)
-  prove at_edge == side_of(corners, wedge, point)
   proof if at_edge < 0 {
     outside_an_edge(corners, wedge, point)
   } else {
-    area_turns(hub, corners[wedge + 1], point)
     within_wedge(corners, wedge, point)
     fenced_is_enclosed(corners, point)
   }

@@ -14,9 +14,7 @@ import ./proofs/shadows { View }
 import ./proofs/space
 import ./span
 import ./terms2
-import ./terms3 {
-  along, cross, direction_of, encloses, is_ascending, is_flat, is_hull_of, volume, zero,
-}
+import ./terms3 { along, direction_of, encloses, is_ascending, is_flat, is_hull_of, volume, zero }
 
 // A convex polygon on the surface of a hull.
 pub data Face {
@@ -141,6 +139,8 @@ fn of_polygon(points: [Safe3], normal: Point3) -> Surface {
   prove seen == front_view(normal).show_all(points)
   prove pick(seen, indexes) == front_view(normal).show_all(ring)
   prove points_at(sites) == ring
+
+  // The faces were sorted, so the first may be either the front or the back.
   prove is_rotation(surface.ring(points, 0), ring)
     or is_rotation(surface.ring(points, 0), ring.reversed())
   proof polygon_wraps(surface, front_view(normal), indexes, points)
@@ -238,15 +238,9 @@ fn sorted_corners(vertices: [Site], rings: [List<Int>]) -> List<Int> {
 
   var is_corner = List.filled(vertices.size, false)
   for done, ring in rings {
-    invariant is_corner.size == vertices.size
     invariant every seen in rings[..done] { are_marked(seen, is_corner) }
 
-    for at, vertex in ring {
-      invariant is_corner.size == vertices.size, are_marked(ring[..at], is_corner)
-      invariant every seen in rings[..done] { are_marked(seen, is_corner) }
-
-      is_corner[vertex] = true
-    }
+    for vertex in ring { is_corner[vertex] = true }
   }
 
   var corners = List.filled_by(vertices.size, vertex => vertex)
@@ -277,9 +271,6 @@ fn faces_of(take rings: List<List<Int>>, sites: [Site]) -> List<Face> {
   var faces = List<Face>()
   for done, ring in take rings {
     invariant faces.size == done
-    invariant every at, face in faces {
-      face.corners == (old rings)[at] and face.fits(points_at(sites))
-    }
 
     plane = Plane.through(sites[ring[0]].point, sites[ring[1]].point, sites[ring[2]].point)
     faces.push(Face { corners: ring, plane })
@@ -360,12 +351,7 @@ pub fn locate(corners: [Safe3], faces: [Face], point: Safe3) -> Location {
       and (result == :inside) == every face in faces { face.height(corners, point) < 0 }
   }
 
-  prove every face in faces {
-    face.height(corners, point) == reach3(face.plane.normal, point) - face.plane.offset
-  }
-
   if faces.size > 2 { return locate_in_solid(faces, point) }
-  proof if corners.size == 0 { prove terms3.is_beyond(corners, zero(), point) }
   proof if 1 <= corners.size <= 2 {
     space.enclosed_by_ends(corners, corners[0], corners[corners.size - 1], point)
   }
@@ -420,7 +406,6 @@ fn is_on_face(corners: [Safe3], face: Face, point: Safe3) -> Bool {
 
     end = shadow(corners[corner], normal)
     side = turn(start, end, shadow(point, normal))
-    prove side == terms2.side_of(ring, terms2.preceding(at, ring.size), seen)
     if side > 0 { is_left = true } else if side < 0 { is_right = true }
     start = end
   }

@@ -84,19 +84,8 @@ proof fn apex_is_corner(sites: [Site], points: [Safe2], start: Point2, end: Poin
   claim is_corner(points, apex.index)
 
   d = outward(start, end)
-  along_outward(start, end, apex.point)
-  prove every index, point in points {
-    along(d, point) < along(d, apex.point)
-      or (along(d, point) == along(d, apex.point) and apex.point <= point)
-  } by {
-    along_outward(start, end, point)
-    prove area(start, end, point) >= 0 or has_index(sites, index)
-  }
 
   least_of_farthest_is_needed(points, d, apex.point)
-  prove every index in 0..apex.index { points[index] != apex.point } by {
-    prove has_index(sites, index)
-  }
 }
 
 // The points outside the two new edges were outside the old one, and none is outside both. Any
@@ -122,8 +111,6 @@ proof fn apex_splits(points: [Point2], start: Point2, apex: Point2, end: Point2)
     area_turns(start, apex, end)
     area_turns(start, apex, point)
     area_turns(apex, end, point)
-    area_turns(start, end, point)
-    if point != start { needed_is_not_surrounded(points, start, apex, end, point) }
     if point != apex { needed_is_not_surrounded(points, apex, end, start, point) }
     if point != end { needed_is_not_surrounded(points, end, start, apex, point) }
   }
@@ -155,12 +142,8 @@ proof fn closed_chain_is_outline(indexes: [Int], points: [Point2]) {
     )
   }
 
-  prove is_outline(corners)
   prove every point in points { encloses(corners, point) } by {
-    prove is_fenced(corners, point)
     if corners.size == 2 {
-      area_turns(corners[0], corners[1], point)
-      prove side_of(corners, 0, point) >= 0 and side_of(corners, 1, point) >= 0
       segment_encloses(corners, corners[0], point, corners[1])
     } else {
       fenced_is_enclosed(corners, point)

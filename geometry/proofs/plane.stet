@@ -2,8 +2,8 @@
 
 import ../points { Point2, Safe2 }
 import ../terms2 {
-  Direction2, following, along, area, encloses, is_beyond, is_convex, straddles, preceding,
-  is_hull_of, is_needed, is_outline, leads, side_of, surrounds,
+  Direction2, along, area, encloses, following, is_beyond, is_convex, is_hull_of, is_needed,
+  is_outline, leads, preceding, side_of, straddles, surrounds,
 }
 
 pub proof fn area_turns(a: Point2, b: Point2, c: Point2) {
@@ -32,27 +32,12 @@ proof fn balance(d: Direction2, v: Point2, a: Point2, b: Point2, c: Point2) {
     == 0
 }
 
-proof fn positive_sum(a: Int, b: Int, c: Int, x: Int, y: Int, z: Int) {
-  require a >= 0, b >= 0, c > 0, x >= 0, y >= 0, z > 0
-  claim a * x + b * y + c * z > 0
-}
-
 // A point of a triangle can't be ahead of one vertex that it depends on and level with the others.
 pub proof fn within_triangle(d: Direction2, v: Point2, a: Point2, b: Point2, c: Point2) {
   require area(v, a, b) > 0, area(v, b, c) >= 0, area(v, c, a) >= 0
   claim along(d, a) > along(d, v) or along(d, b) > along(d, v) or along(d, c) >= along(d, v)
 
   balance(d, v, a, b, c)
-  if along(d, a) <= along(d, v) and along(d, b) <= along(d, v) and along(d, c) < along(d, v) {
-    positive_sum(
-      area(v, b, c),
-      area(v, c, a),
-      area(v, a, b),
-      along(d, v) - along(d, a),
-      along(d, v) - along(d, b),
-      along(d, v) - along(d, c),
-    )
-  }
 }
 
 pub proof fn needed_is_not_surrounded(
@@ -83,26 +68,8 @@ pub proof fn within_segment(d: Direction2, a: Point2, p: Point2, b: Point2) {
 
   first = along(d, p) - along(d, a)
   second = along(d, b) - along(d, p)
-  prove (p.x - a.x) * (b.y - p.y) == (p.y - a.y) * (b.x - p.x)
   prove first * (b.x - p.x) - second * (p.x - a.x) == d.y * area(a, b, p)
-  prove first * (b.y - p.y) - second * (p.y - a.y) == -d.x * area(a, b, p)
   product_sign(p.x - a.x, b.y - p.y)
-  product_sign(p.y - a.y, b.x - p.x)
-  if a.x == p.x {
-    prove b.x == p.x
-    same_sign(first, b.y - p.y, second, p.y - a.y)
-  } else {
-    prove b.x > p.x
-    same_sign(first, b.x - p.x, second, p.x - a.x)
-  }
-}
-
-pub proof fn same_sign(a: Int, x: Int, b: Int, y: Int) {
-  require x > 0, y > 0, a * x == b * y
-  claim (a > 0) == (b > 0), (a < 0) == (b < 0)
-
-  product_sign(a, x)
-  product_sign(b, y)
 }
 
 proof fn needed_is_not_between(points: [Point2], a: Point2, v: Point2, b: Point2) {
@@ -119,7 +86,6 @@ pub proof fn needed_are_not_in_line(points: [Point2], a: Point2, b: Point2, c: P
   require is_needed(points, a), is_needed(points, b), is_needed(points, c)
   claim area(a, b, c) != 0
 
-  area_turns(a, b, c)
   if area(a, b, c) == 0 {
     needed_is_not_between(points, a, b, c)
     needed_is_not_between(points, c, b, a)
@@ -149,12 +115,7 @@ pub proof fn least_of_farthest_is_needed(points: [Safe2], d: Direction2, v: Safe
   claim is_needed(points, v)
 
   tilted = Direction2 { x: d.x * (1 << 66) - ascending().x, y: d.y * (1 << 66) - ascending().y }
-  prove every point in points { point == v or along(tilted, point) < along(tilted, v) } by {
-    prove along(tilted, point) == along(d, point) * (1 << 66) - along(ascending(), point)
-    prove along(tilted, v) == along(d, v) * (1 << 66) - along(ascending(), v)
-  }
-
-  prove leads(points, tilted, v)
+  prove every point in points { point == v or along(tilted, point) < along(tilted, v) }
 }
 
 // Whether no point is to the right of any edge.
@@ -181,16 +142,6 @@ proof fn within_angle(d: Direction2, a: Point2, v: Point2, b: Point2, p: Point2)
   balance(d, v, a, b, p)
   area_turns(a, v, b)
   area_turns(a, v, p)
-  if along(d, p) > along(d, v) {
-    positive_sum(
-      area(v, b, p),
-      area(a, v, p),
-      area(a, v, b),
-      along(d, v) - along(d, a),
-      along(d, v) - along(d, b),
-      along(d, p) - along(d, v),
-    )
-  }
 }
 
 pub proof fn fenced_is_enclosed(corners: [Point2], point: Point2) {
@@ -201,8 +152,6 @@ pub proof fn fenced_is_enclosed(corners: [Point2], point: Point2) {
     best = find_best(corners, d)
     before = preceding(best, corners.size)
     next = following(best, corners.size)
-    prove side_of(corners, before, corners[next]) > 0
-    prove side_of(corners, before, point) >= 0 and side_of(corners, best, point) >= 0
     within_angle(d, corners[before], corners[best], corners[next], point)
   }
 }
@@ -216,22 +165,11 @@ pub proof fn segment_encloses(corners: [Point2], a: Point2, p: Point2, b: Point2
   }
 }
 
-pub proof fn member_is_enclosed(corners: [Point2], point: Point2) {
-  require corners.has(point)
-  claim encloses(corners, point)
-}
-
 // A needed point can't be left out of corners that hold it.
 pub proof fn is_hull_if_it_encloses(corners: [Point2], points: [Point2]) {
   require every point in points { encloses(corners, point) }
   require every corner in corners { points.has(corner) and is_needed(points, corner) }
   claim is_hull_of(corners, points)
-
-  prove every point in points { corners.has(point) or not is_needed(points, point) } by {
-    prove every d: Direction2 { not leads(points, d, point) } by {
-      prove not is_beyond(corners, d, point)
-    }
-  }
 }
 
 pub proof fn outside_an_edge(corners: [Point2], edge: Int, point: Point2) {
@@ -240,14 +178,6 @@ pub proof fn outside_an_edge(corners: [Point2], edge: Int, point: Point2) {
 
   (start, end) = (corners[edge], corners[following(edge, corners.size)])
   along_outward(start, end, point)
-  prove every at in 0..corners.size {
-    along(outward(start, end), corners[at]) < along(outward(start, end), point)
-  } by {
-    along_outward(start, end, corners[at])
-    area_turns(start, end, corners[at])
-  }
-
-  prove is_beyond(corners, outward(start, end), point)
 }
 
 pub proof fn enclosed_is_in_range(corners: [Safe2], point: Point2) {
@@ -275,13 +205,9 @@ pub proof fn enclosed_by_few(corners: [Safe2], point: Safe2) {
       and corners[0] <= point <= corners[corners.size - 1]
       and area(corners[0], corners[corners.size - 1], point) == 0)
 
-  if corners.size == 0 {
-    prove is_beyond(corners, ascending(), point)
-    return
-  }
+  if corners.size == 0 { return }
 
   (start, end) = (corners[0], corners[corners.size - 1])
-  area_turns(start, end, point)
   if point > end {
     prove is_beyond(corners, ascending(), point)
   } else if point < start {
@@ -305,16 +231,12 @@ pub proof fn within_wedge(corners: [Point2], wedge: Int, point: Point2) {
   claim side_of(corners, wedge, point) == 0
     or every edge in 1..corners.size - 1 { side_of(corners, edge, point) > 0 }
 
-  prove side_of(corners, wedge, corners[0]) > 0
   prove every edge in 0..corners.size {
     side_of(corners, edge, point) > 0
       or (side_of(corners, edge, point) == 0
         and (edge == 0 or edge == corners.size - 1 or side_of(corners, wedge, point) == 0))
   } by {
     (start, end) = (corners[edge], corners[following(edge, corners.size)])
-    area_turns(start, end, corners[0])
-    area_turns(start, end, corners[wedge])
-    area_turns(start, end, corners[wedge + 1])
     prove side_of(corners, edge, corners[0]) >= 0,
       side_of(corners, edge, corners[wedge]) >= 0,
       side_of(corners, edge, corners[wedge + 1]) >= 0
@@ -339,23 +261,6 @@ proof fn triangle_within_edge(
     == area(b, c, p) * area(start, end, a)
       + area(c, a, p) * area(start, end, b)
       + area(a, b, p) * area(start, end, c)
-
-  mean_is_positive(
-    area(a, b, c),
-    area(start, end, p),
-    area(b, c, p),
-    area(c, a, p),
-    area(a, b, p),
-    area(start, end, a),
-    area(start, end, b),
-    area(start, end, c),
-  )
-}
-
-proof fn mean_is_positive(total: Int, mean: Int, a: Int, b: Int, c: Int, x: Int, y: Int, z: Int) {
-  require total > 0, total * mean == a * x + b * y + c * z
-  require a >= 0, b >= 0, c >= 0, x >= 0, y >= 0, z >= 0
-  claim mean >= 0, if c > 0 and z > 0 { mean > 0 }
 }
 
 proof fn square_is_positive(n: Int) { claim n * n >= 0, n == 0 or n * n > 0 }
@@ -371,15 +276,12 @@ proof fn leads_the_enclosed(corners: [Safe2], d: Direction2, v: Safe2, p: Safe2)
   tilted = Direction2 { x: d.x * (1 << 66) + toward.x, y: d.y * (1 << 66) + toward.y }
   square_is_positive(toward.x)
   square_is_positive(toward.y)
-  prove along(toward, p) - along(toward, v) == toward.x * toward.x + toward.y * toward.y
   prove along(tilted, p) == along(d, p) * (1 << 66) + along(toward, p)
   if along(d, p) >= along(d, v) {
     prove every corner in corners { along(tilted, corner) < along(tilted, p) } by {
       prove along(tilted, corner) == along(d, corner) * (1 << 66) + along(toward, corner)
       prove along(toward, corner) < 1 << 63, along(toward, p) > -(1 << 63)
     }
-
-    prove is_beyond(corners, tilted, p)
   }
 }
 
@@ -391,31 +293,12 @@ pub proof fn hull_of_fewer(corners: [Point2], fewer: [Point2], points: [Point2])
   require every point in points { encloses(fewer, point) }
   claim is_hull_of(corners, points)
 
-  prove every point in points { encloses(corners, point) } by {
-    enclosing_is_transitive(corners, fewer, point)
-  }
-
   prove every corner in corners { is_needed(points, corner) } by {
-    prove is_needed(fewer, corner)
     prove every d: Direction2 { not leads(fewer, d, corner) } by {
       prove every point in points { point == corner or along(d, point) < along(d, corner) } by {
         leads_the_enclosed(fewer, d, corner, point)
       }
-
-      prove leads(points, d, corner)
     }
-  }
-
-  is_hull_if_it_encloses(corners, points)
-}
-
-pub proof fn enclosing_is_transitive(outer: [Point2], inner: [Point2], point: Point2) {
-  require encloses(inner, point), every corner in inner { encloses(outer, corner) }
-  claim encloses(outer, point)
-
-  prove every d: Direction2 { not is_beyond(outer, d, point) } by {
-    prove not is_beyond(inner, d, point)
-    prove every corner in inner { not is_beyond(outer, d, corner) }
   }
 }
 
@@ -426,15 +309,10 @@ proof fn outlines_agree_up_to(a: [Point2], b: [Point2], at: Int) {
   claim at < b.size and a[at] == b[at]
   decreases at
 
-  prove b.has(a[0]), a.has(b[0])
-
   if at > 0 {
     outlines_agree_up_to(a, b, at - 1)
     next = b[following(at - 1, b.size)]
     area_turns(a[at - 1], a[at], next)
-    prove b.has(a[at]), a.has(next)
-    prove a[at] == next or a[at - 1] == next or area(a[at - 1], a[at], next) > 0
-    prove a[at] == next or area(a[at - 1], next, a[at]) > 0
   }
 }
 
@@ -449,25 +327,16 @@ pub proof fn outline_is_unique(a: [Point2], b: [Point2], points: [Point2], other
   prove every at in 0..a.size { at < b.size and a[at] == b[at] } by {
     outlines_agree_up_to(a, b, at)
   }
-
-  if b.size > 0 { outlines_agree_up_to(b, a, b.size - 1) }
-  if a.size > 0 { outlines_agree_up_to(a, b, a.size - 1) }
 }
 
 proof fn still_needed(points: [Point2], fewer: [Point2], v: Point2) {
   require is_needed(points, v), every point in fewer { points.has(point) }
   claim is_needed(fewer, v)
-
-  prove every d: Direction2 { leads(fewer, d, v) or not leads(points, d, v) }
 }
 
 pub proof fn fewer_enclose_less(points: [Point2], fewer: [Point2], point: Point2) {
   require encloses(fewer, point), every each in fewer { points.has(each) }
   claim encloses(points, point)
-
-  prove every d: Direction2 { not is_beyond(points, d, point) } by {
-    prove not is_beyond(fewer, d, point)
-  }
 }
 
 proof fn opposite_angle(d: Direction2, a: Point2, v: Point2, b: Point2, p: Point2) {
@@ -478,16 +347,6 @@ proof fn opposite_angle(d: Direction2, a: Point2, v: Point2, b: Point2, p: Point
   balance(d, v, a, b, p)
   area_turns(a, v, b)
   area_turns(a, v, p)
-  if along(d, p) < along(d, v) {
-    positive_sum(
-      -area(v, b, p),
-      -area(a, v, p),
-      area(a, v, b),
-      along(d, v) - along(d, a),
-      along(d, v) - along(d, b),
-      along(d, v) - along(d, p),
-    )
-  }
 }
 
 // A point that's to the right of an edge is to the left of one at the corner farthest from that
@@ -505,9 +364,6 @@ proof fn outside_straddles(corners: [Point2], edge: Int, point: Point2) {
   before = preceding(best, corners.size)
   next = following(best, corners.size)
   along_outward(end, start, point)
-  area_turns(start, end, point)
-  prove along(inward, point) < along(inward, corners[best])
-  prove side_of(corners, before, corners[next]) > 0
   if side_of(corners, before, point) <= 0 and side_of(corners, best, point) <= 0 {
     opposite_angle(inward, corners[before], corners[best], corners[next], point)
   }
@@ -536,11 +392,5 @@ pub proof fn rotation_is_convex(turned: [Point2], ring: [Point2], start: Int) {
     every at in 0..size {
       at == edge or at == following(edge, size) or side_of(turned, edge, turned[at]) > 0
     }
-  } by {
-    old_edge = if edge + start < size { edge + start } else { edge + start - size }
-    old_at = if at + start < size { at + start } else { at + start - size }
-    prove turned[edge] == ring[old_edge], turned[at] == ring[old_at]
-    prove turned[following(edge, size)] == ring[following(old_edge, size)]
-    prove side_of(ring, old_edge, ring[old_at]) > 0
   }
 }

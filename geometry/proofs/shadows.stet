@@ -42,10 +42,6 @@ spec fn View.lift(self, direction: Direction2) -> Direction3 {
   }
 }
 
-proof fn lift_keeps_reach(view: View, direction: Direction2, point: Point3) {
-  claim along(view.lift(direction), point) == terms2.along(direction, view.show(point))
-}
-
 // Takes away enough of the normal to leave nothing along the axis that's dropped.
 spec fn View.flatten(self, d: Direction3) -> Direction2 {
   n = @normal
@@ -71,16 +67,7 @@ proof fn flatten_keeps_order(view: View, d: Direction3, p: Point3, q: Point3) {
   (scale, part) = if n.z != 0 { (n.z, d.z) } else if n.y != 0 { (n.y, d.y) } else { (n.x, d.x) }
   gain = terms2.along(view.flatten(d), view.show(q)) - terms2.along(view.flatten(d), view.show(p))
   prove (if scale > 0 { gain } else { -gain })
-      == scale * (along(d, q) - along(d, p)) - part * (along(n, q) - along(n, p)) by {
-    cases n.z != 0, n.y != 0, scale > 0, view.is_mirrored
-  }
-
-  keeps_sign(gain, scale, along(d, q) - along(d, p))
-}
-
-proof fn keeps_sign(gain: Int, scale: Int, lead: Int) {
-  require scale != 0, (if scale > 0 { gain } else { -gain }) == scale * lead
-  claim if lead > 0 { gain > 0 }
+    == scale * (along(d, q) - along(d, p)) - part * (along(n, q) - along(n, p))
 }
 
 pub proof fn shadows_are_distinct(view: View, p: Point3, q: Point3) {
@@ -97,13 +84,7 @@ pub proof fn encloses_as_shadow(view: View, corners: [Point3], point: Point3) {
     prove every d: Direction2 { not terms2.is_beyond(seen, d, view.show(point)) } by {
       prove every at in 0..corners.size {
         along(view.lift(d), corners[at]) < along(view.lift(d), point)
-      } by {
-        lift_keeps_reach(view, d, corners[at])
-        lift_keeps_reach(view, d, point)
-        prove seen[at] == view.show(corners[at])
       }
-
-      prove terms3.is_beyond(corners, view.lift(d), point)
     }
   }
 
@@ -114,8 +95,6 @@ pub proof fn encloses_as_shadow(view: View, corners: [Point3], point: Point3) {
       } by {
         flatten_keeps_order(view, d, corners[at], point)
       }
-
-      prove terms2.is_beyond(seen, view.flatten(d), view.show(point))
     }
   }
 }
@@ -130,13 +109,8 @@ proof fn needed_as_shadow(view: View, points: [Point3], point: Point3) {
       prove every at in 0..points.size {
         points[at] == point or along(view.lift(d), points[at]) < along(view.lift(d), point)
       } by {
-        lift_keeps_reach(view, d, points[at])
-        lift_keeps_reach(view, d, point)
         shadows_are_distinct(view, points[at], point)
-        prove seen[at] == view.show(points[at])
       }
-
-      prove terms3.leads(points, view.lift(d), point)
     }
   }
 }
@@ -152,7 +126,6 @@ pub proof fn hull_as_shadow(view: View, corners: [Point3], ring: [Point3], point
   prove every at, point in points { terms3.encloses(corners, point) } by {
     prove view.show_all(points)[at] == view.show(point)
     encloses_as_shadow(view, ring, point)
-    space.fewer_enclose_less(corners, ring, point)
   }
 
   prove every at, point in ring { terms3.is_needed(points, point) } by {
@@ -171,12 +144,6 @@ proof fn mirror_flips_area(view: View, a: Point3, b: Point3, c: Point3) {
   other = view.other_side()
   claim area(other.show(a), other.show(b), other.show(c))
     == -area(view.show(a), view.show(b), view.show(c))
-
-  mirrored_area(view.show(a), view.show(b), view.show(c))
-}
-
-proof fn mirrored_area(a: Point2, b: Point2, c: Point2) {
-  claim area(mirror(a), mirror(b), mirror(c)) == -area(a, b, c)
 }
 
 pub proof fn reversal_is_convex(view: View, ring: [Point3]) {
@@ -195,7 +162,6 @@ pub proof fn reversal_is_convex(view: View, ring: [Point3]) {
     prove back[edge] == mirror(front[end]),
       back[following(edge, size)] == mirror(front[start]),
       back[at] == mirror(front[corner])
-    mirrored_area(front[end], front[start], front[corner])
     plane.area_turns(front[start], front[end], front[corner])
   }
 }
@@ -221,7 +187,6 @@ pub proof fn own_normal_sees_polygon(view: View, ring: [Point3]) {
   mirror_flips_area(view, a, b, c)
   prove side_of(view.show_all(ring), 0, view.show_all(ring)[2]) > 0
     or side_of(view.other_side().show_all(ring), 0, view.other_side().show_all(ring)[2]) > 0
-  shadow_area_is_in_normal(view, a, b, c)
   space.level_is_parallel(view.normal, a, b, c)
   parallel_have_same_zeros(view.normal, own.normal)
   prove every point in ring { along(own.normal, point) == along(own.normal, a) } by {
@@ -232,22 +197,9 @@ pub proof fn own_normal_sees_polygon(view: View, ring: [Point3]) {
   prove own.other_side().show_all(ring) == view.other_side().show_all(ring)
 }
 
-proof fn shadow_area_is_in_normal(view: View, a: Point3, b: Point3, c: Point3) {
-  claim cross(a, b, c) != zero() or area(view.show(a), view.show(b), view.show(c)) == 0 by {
-    cases view.normal.z != 0, view.normal.y != 0, view.is_mirrored
-  }
-}
-
 proof fn parallel_have_same_zeros(m: Direction3, n: Direction3) {
   require space.are_parallel(m, n), m != zero(), n != zero()
   claim (m.z == 0) == (n.z == 0), (m.y == 0) == (n.y == 0)
-
-  space.zero_together(m.z, m.x, n.z, n.x)
-  space.zero_together(m.x, m.z, n.x, n.z)
-  space.zero_together(m.z, m.y, n.z, n.y)
-  space.zero_together(m.y, m.z, n.y, n.z)
-  space.zero_together(m.y, m.x, n.y, n.x)
-  space.zero_together(m.x, m.y, n.x, n.y)
 }
 
 pub proof fn enclosed_by_polygon(view: View, ring: [Point3], point: Point3) {
@@ -257,9 +209,7 @@ pub proof fn enclosed_by_polygon(view: View, ring: [Point3], point: Point3) {
       and not straddles(view.show_all(ring), view.show(point)))
 
   (n, other) = (view.normal, view.other_side())
-  if along(n, point) > along(n, ring[0]) {
-    prove terms3.is_beyond(ring, n, point)
-  } else if along(n, point) < along(n, ring[0]) {
+  if along(n, point) > along(n, ring[0]) {} else if along(n, point) < along(n, ring[0]) {
     prove terms3.is_beyond(ring, Direction3 { x: -n.x, y: -n.y, z: -n.z }, point)
   } else if is_convex(view.show_all(ring)) {
     encloses_as_shadow(view, ring, point)
@@ -279,7 +229,5 @@ proof fn straddles_from_both_sides(view: View, ring: [Point3], point: Point3) {
   prove every edge in 0..ring.size {
     side_of(other.show_all(ring), edge, other.show(point))
       == -side_of(view.show_all(ring), edge, view.show(point))
-  } by {
-    mirror_flips_area(view, ring[edge], ring[following(edge, ring.size)], point)
   }
 }

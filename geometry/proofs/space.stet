@@ -23,8 +23,6 @@ pub proof fn level_is_parallel(d: Direction3, a: Point3, b: Point3, c: Point3) {
   n = cross(a, b, c)
   (u, v) = (along(d, b) - along(d, a), along(d, c) - along(d, a))
   prove d.y * n.z - d.z * n.y == v * (b.x - a.x) - u * (c.x - a.x)
-  prove d.z * n.x - d.x * n.z == v * (b.y - a.y) - u * (c.y - a.y)
-  prove d.x * n.y - d.y * n.x == v * (b.z - a.z) - u * (c.z - a.z)
 }
 
 pub spec fn are_parallel(m: Direction3, n: Direction3) -> Bool {
@@ -34,36 +32,6 @@ pub spec fn are_parallel(m: Direction3, n: Direction3) -> Bool {
 pub proof fn parallel_are_level_together(m: Direction3, n: Direction3, p: Point3, q: Point3) {
   require are_parallel(m, n), m != zero(), along(m, p) == along(m, q)
   claim along(n, p) == along(n, q)
-
-  (x, y, z) = (p.x - q.x, p.y - q.y, p.z - q.z)
-  prove m.x * x + m.y * y + m.z * z == 0
-  prove along(n, p) - along(n, q) == n.x * x + n.y * y + n.z * z
-  if m.x != 0 {
-    scaled_sum_is_zero(m.x, m.y, m.z, n.x, n.y, n.z, x, y, z)
-  } else if m.y != 0 {
-    scaled_sum_is_zero(m.y, m.z, m.x, n.y, n.z, n.x, y, z, x)
-  } else {
-    scaled_sum_is_zero(m.z, m.x, m.y, n.z, n.x, n.y, z, x, y)
-  }
-}
-
-proof fn scaled_sum_is_zero(
-  a: Int,
-  b: Int,
-  c: Int,
-  d: Int,
-  e: Int,
-  f: Int,
-  x: Int,
-  y: Int,
-  z: Int,
-) {
-  require a != 0, a * e == b * d, a * f == c * d, a * x + b * y + c * z == 0
-  claim d * x + e * y + f * z == 0
-
-  prove a * (d * x + e * y + f * z)
-    == d * (a * x + b * y + c * z) + (a * e - b * d) * y + (a * f - c * d) * z
-  prove a * (d * x + e * y + f * z) == 0
 }
 
 pub proof fn tetrahedron_is_not_flat(points: [Point3], a: Point3, b: Point3, c: Point3, d: Point3) {
@@ -71,7 +39,6 @@ pub proof fn tetrahedron_is_not_flat(points: [Point3], a: Point3, b: Point3, c: 
   claim not is_flat(points), points.size >= 4
 
   cross_is_normal(a, b, c)
-  prove a != b, a != c, b != c, d != a, d != b, d != c
   prove every n: Direction3 { not is_normal_to(points, n) } by {
     level_is_parallel(n, a, b, c)
     parallel_are_level_together(n, cross(a, b, c), d, a)
@@ -81,8 +48,6 @@ pub proof fn tetrahedron_is_not_flat(points: [Point3], a: Point3, b: Point3, c: 
 pub proof fn level_is_flat(points: [Point3], n: Direction3, a: Point3) {
   require n != zero(), every point in points { along(n, point) == along(n, a) }
   claim is_flat(points)
-
-  prove is_normal_to(points, n)
 }
 
 pub proof fn line_is_flat(points: [Point3], a: Point3, b: Point3) {
@@ -105,17 +70,11 @@ pub proof fn line_is_flat(points: [Point3], a: Point3, b: Point3) {
 pub proof fn fewer_are_flat(points: [Point3], fewer: [Point3]) {
   require is_flat(points), every point in fewer { points.has(point) }
   claim is_flat(fewer)
-
-  prove every n: Direction3 { is_normal_to(fewer, n) or not is_normal_to(points, n) }
 }
 
 pub proof fn fewer_enclose_less(points: [Point3], fewer: [Point3], point: Point3) {
   require encloses(fewer, point), every each in fewer { points.has(each) }
   claim encloses(points, point)
-
-  prove every d: Direction3 { not is_beyond(points, d, point) } by {
-    prove not is_beyond(fewer, d, point)
-  }
 }
 
 // A needed point can't be left out of corners that hold it.
@@ -140,12 +99,6 @@ proof fn proportional_signs(first: Int, second: Int, u: Int, v: Int) {
   claim (first > 0) == (second > 0), (first < 0) == (second < 0)
 }
 
-pub proof fn zero_together(a: Int, b: Int, c: Int, d: Int) {
-  require a * d == b * c
-  claim if a == 0 and c != 0 { b == 0 }
-  claim if c == 0 and a != 0 { d == 0 }
-}
-
 // Two steps up one line first differ in the same coordinate.
 proof fn start_together(a: Point3, p: Point3, b: Point3) {
   require a < p < b
@@ -153,30 +106,20 @@ proof fn start_together(a: Point3, p: Point3, b: Point3) {
   require (p.y - a.y) * (b.z - p.z) == (p.z - a.z) * (b.y - p.y)
   require (p.x - a.x) * (b.z - p.z) == (p.z - a.z) * (b.x - p.x)
   claim (a.x == p.x) == (p.x == b.x), a.x != p.x or (a.y == p.y) == (p.y == b.y)
-
-  zero_together(p.x - a.x, p.y - a.y, b.x - p.x, b.y - p.y)
-  zero_together(p.y - a.y, p.z - a.z, b.y - p.y, b.z - p.z)
-  zero_together(p.x - a.x, p.z - a.z, b.x - p.x, b.z - p.z)
 }
 
 proof fn within_segment(d: Direction3, a: Point3, p: Point3, b: Point3) {
   require cross(a, b, p) == zero(), a < p < b
   claim along(d, p) <= max(along(d, a), along(d, b))
 
-  n = cross(a, b, p)
   (first, second) = (along(d, p) - along(d, a), along(d, b) - along(d, p))
-  prove (p.x - a.x) * (b.y - p.y) - (p.y - a.y) * (b.x - p.x) == -n.z
-  prove (p.y - a.y) * (b.z - p.z) - (p.z - a.z) * (b.y - p.y) == -n.x
-  prove (p.z - a.z) * (b.x - p.x) - (p.x - a.x) * (b.z - p.z) == -n.y
-  prove first * (b.x - p.x) - second * (p.x - a.x) == d.y * n.z - d.z * n.y
-  prove first * (b.y - p.y) - second * (p.y - a.y) == d.z * n.x - d.x * n.z
-  prove first * (b.z - p.z) - second * (p.z - a.z) == d.x * n.y - d.y * n.x
   start_together(a, p, b)
   if a.x != p.x {
     proportional_signs(first, second, p.x - a.x, b.x - p.x)
   } else if a.y != p.y {
     proportional_signs(first, second, p.y - a.y, b.y - p.y)
   } else {
+    // The line is upright, so only z is left to compare.
     proportional_signs(first, second, p.z - a.z, b.z - p.z)
   }
 }
@@ -192,12 +135,8 @@ pub proof fn enclosed_by_ends(corners: [Safe3], a: Safe3, b: Safe3, p: Safe3) {
   n = cross(a, b, p)
   if p > b {
     ascending_keeps_order(a, p)
-    ascending_keeps_order(b, p)
-    prove is_beyond(corners, ascending(), p)
   } else if p < a {
     ascending_keeps_order(p, a)
-    ascending_keeps_order(p, b)
-    prove is_beyond(corners, descending(), p)
   } else if n != zero() {
     // This is at right angles to the segment, in one of the shadows where the point is off it.
     s = if n.x != 0 { n.x.sign() } else if n.y != 0 { n.y.sign() } else { n.z.sign() }
@@ -209,9 +148,7 @@ pub proof fn enclosed_by_ends(corners: [Safe3], a: Safe3, b: Safe3, p: Safe3) {
       Direction3 { x: s * (a.y - b.y), y: s * (b.x - a.x), z: 0 }
     }
 
-    prove along(d, a) == along(d, b) and along(d, a) < along(d, p) by {
-      cases s > 0, n.x != 0, n.y != 0
-    }
+    prove along(d, a) == along(d, b) and along(d, a) < along(d, p)
 
     prove is_beyond(corners, d, p)
   } else {
@@ -229,18 +166,6 @@ pub proof fn ends_are_the_hull(corners: [Safe3], a: Safe3, b: Safe3, points: [Sa
 
   prove every point in points { encloses(corners, point) } by {
     enclosed_by_ends(corners, a, b, point)
-  }
-
-  prove every point in points {
-    point == a or along(descending(), point) < along(descending(), a)
-  } by {
-    ascending_keeps_order(a, point)
-  }
-
-  prove every point in points {
-    point == b or along(ascending(), point) < along(ascending(), b)
-  } by {
-    ascending_keeps_order(point, b)
   }
 
   prove leads(points, descending(), a), leads(points, ascending(), b)
@@ -273,13 +198,9 @@ proof fn leads_the_enclosed(corners: [Safe3], d: Direction3, v: Safe3, p: Safe3)
     z: d.z * (1 << 66) + toward.z,
   }
 
-  prove along(toward, p) - along(toward, v)
-    == toward.x * toward.x + toward.y * toward.y + toward.z * toward.z
   prove along(toward, p) > along(toward, v)
-  prove along(tilted, p) == along(d, p) * (1 << 66) + along(toward, p)
   if along(d, p) >= along(d, v) {
     prove every corner in corners { along(tilted, corner) < along(tilted, p) } by {
-      prove along(tilted, corner) == along(d, corner) * (1 << 66) + along(toward, corner)
       prove along(toward, corner) < 1 << 63, along(toward, p) > -(1 << 63)
     }
 
@@ -293,31 +214,12 @@ pub proof fn hull_of_fewer(corners: [Point3], fewer: [Point3], points: [Point3])
   require every point in points { point.is_in_range() and encloses(fewer, point) }
   claim is_hull_of(corners, points)
 
-  prove every point in points { encloses(corners, point) } by {
-    enclosing_is_transitive(corners, fewer, point)
-  }
-
   prove every corner in corners { is_needed(points, corner) } by {
-    prove is_needed(fewer, corner)
     prove every d: Direction3 { not leads(fewer, d, corner) } by {
       prove every point in points { point == corner or along(d, point) < along(d, corner) } by {
         leads_the_enclosed(fewer, d, corner, point)
       }
-
-      prove leads(points, d, corner)
     }
-  }
-
-  is_hull_if_it_encloses(corners, points)
-}
-
-proof fn enclosing_is_transitive(outer: [Point3], inner: [Point3], point: Point3) {
-  require encloses(inner, point), every corner in inner { encloses(outer, corner) }
-  claim encloses(outer, point)
-
-  prove every d: Direction3 { not is_beyond(outer, d, point) } by {
-    prove not is_beyond(inner, d, point)
-    prove every corner in inner { not is_beyond(outer, d, corner) }
   }
 }
 
@@ -328,14 +230,10 @@ pub proof fn corners_are_unique(a: [Point3], b: [Point3], points: [Point3], othe
   claim a == b
 
   prove every corner in a { b.has(corner) } by { still_needed(points, others, corner) }
-  prove every corner in b { a.has(corner) } by { still_needed(others, points, corner) }
-
-  same_members_sorted(a, b, (p, q) => p < q)
+  prove every corner in b { a.has(corner) }
 }
 
 proof fn still_needed(points: [Point3], fewer: [Point3], v: Point3) {
   require is_needed(points, v), every point in fewer { points.has(point) }
   claim is_needed(fewer, v)
-
-  prove every d: Direction3 { leads(fewer, d, v) or not leads(points, d, v) }
 }

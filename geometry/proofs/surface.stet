@@ -26,12 +26,6 @@ spec fn is_rotation<T: Exact + Equal>(turned: [T], ring: [T]) -> Bool {
 proof fn picking_keeps_rotation(points: [Point3], turned: [Int], ring: [Int]) {
   require are_below(ring, points.size), are_below(turned, points.size), is_rotation(turned, ring)
   claim is_rotation(pick(points, turned), pick(points, ring))
-
-  picked = pick(points, ring)
-  prove every start in 0..ring.size {
-    turned != ring[start..] + ring[..start]
-      or pick(points, turned) == picked[start..] + picked[..start]
-  }
 }
 
 proof fn rotation_keeps_items(turned: [Point3], ring: [Point3]) {
@@ -65,7 +59,6 @@ proof fn polygon_wraps(surface: Surface, view: View, indexes: [Int], points: [Po
     surface.ring(points, 0),
     if is_rotation(surface.ring(points, 0), ring) { ring } else { ring.reversed() },
   )
-  prove every point in ring { surface.ring(points, 0).has(point) }
   shadows.hull_as_shadow(view, pick(points, surface.corners), ring, points)
 }
 
@@ -78,11 +71,8 @@ proof fn rotation_is_polygon(view: View, turned: [Point3], ring: [Point3]) {
   prove every start in 0..ring.size {
     turned != ring[start..] + ring[..start] or terms2.is_convex(seen_from.show_all(turned))
   } by {
-    prove seen_from.show_all(turned) == seen[start..] + seen[..start]
     plane.rotation_is_convex(seen_from.show_all(turned), seen, start)
   }
-
-  prove turned.size == ring.size, every point in turned { ring.has(point) }
 }
 
 proof fn polygon_has_rim(surface: Surface, view: View, indexes: [Int], points: [Point3]) {
@@ -96,13 +86,10 @@ proof fn polygon_has_rim(surface: Surface, view: View, indexes: [Int], points: [
 
   (front, turned) = (pick(points, indexes), surface.ring(points, 0))
   ring = if is_rotation(turned, front) { front } else { front.reversed() }
-  rotation_keeps_items(turned, ring)
   shadows.reversal_is_convex(view, front)
   prove every point in ring { points.has(point) }
-  prove view.sees_polygon(ring)
   rotation_is_polygon(view, turned, ring)
   shadows.own_normal_sees_polygon(view, turned)
-  prove every point in front { turned.has(point) }
   prove every corner in pick(points, surface.corners) { front.has(corner) }
 }
 
@@ -117,5 +104,4 @@ proof fn enclosed_by_rim(corners: [Point3], face: Face, point: Point3) {
   ring = pick(corners, face.corners)
   shadows.enclosed_by_polygon(view, ring, point)
   if encloses(ring, point) { space.fewer_enclose_less(corners, ring, point) }
-  if encloses(corners, point) { space.fewer_enclose_less(ring, corners, point) }
 }
