@@ -47,6 +47,8 @@ pub fn turn(a: Safe2, b: Safe2, c: Safe2) -> Int {
 
 // How far a point is in a direction, times the direction's length.
 pub fn reach2(direction: Point2, point: Safe2) -> i128 {
+  claim result == direction.x * point.x + direction.y * point.y
+
   i128(direction.x) * point.x + i128(direction.y) * point.y
 }
 
@@ -92,9 +94,17 @@ internal fn Plane.through(a: Safe3, b: Safe3, c: Safe3) -> Plane {
   Plane { normal, offset: reach3(normal, a) }
 }
 
-internal fn Plane.is_below(self, point: Safe3) -> Bool { reach3(@normal, point) > @offset }
+internal fn Plane.is_below(self, point: Safe3) -> Bool {
+  claim result == (along(direction_of(@normal), point) > @offset)
 
-internal fn Plane.holds(self, point: Safe3) -> Bool { reach3(@normal, point) == @offset }
+  reach3(@normal, point) > @offset
+}
+
+internal fn Plane.holds(self, point: Safe3) -> Bool {
+  claim result == (along(direction_of(@normal), point) == @offset)
+
+  reach3(@normal, point) == @offset
+}
 
 // Finds the point with the greatest reach. Of those that tie it chooses the least, which is always
 // a corner of their hull, and of equal points the first.

@@ -140,6 +140,12 @@ fn of_polygon(points: [Safe3], normal: Point3) -> Surface {
   prove pick(seen, indexes) == front_view(normal).show_all(ring)
   prove points_at(sites) == ring
 
+  // Each corner came from a site, and so from the outline.
+  prove every index in surface.corners { indexes.has(index) }
+
+  // Points with different shadows are different, so the corners were sorted with no ties.
+  prove are_distinct(ring)
+
   // The faces were sorted, so the first may be either the front or the back.
   prove is_rotation(surface.ring(points, 0), ring)
     or is_rotation(surface.ring(points, 0), ring.reversed())
@@ -246,6 +252,13 @@ fn sorted_corners(vertices: [Site], rings: [List<Int>]) -> List<Int> {
   var corners = List.filled_by(vertices.size, vertex => vertex)
   prove every vertex in 0..vertices.size { corners[vertex] == vertex and corners.has(vertex) }
   corners.retain(vertex => is_corner[vertex])
+
+  // Sorting keeps these, and they're much quicker to prove before it.
+  prove every vertex in 0..vertices.size { not is_corner[vertex] or corners.has(vertex) }
+  prove every ring in rings {
+    every vertex in ring { corners.has(vertex) }
+  }
+
   corners.sort_by(vertex => vertices[vertex].point)
   corners
 }

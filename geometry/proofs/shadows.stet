@@ -42,32 +42,71 @@ spec fn View.lift(self, direction: Direction2) -> Direction3 {
   }
 }
 
-// Takes away enough of the normal to leave nothing along the axis that's dropped.
-spec fn View.flatten(self, d: Direction3) -> Direction2 {
-  n = @normal
-  (u, v, scale) = if n.z != 0 {
-    (d.x * n.z - d.z * n.x, d.y * n.z - d.z * n.y, n.z)
-  } else if n.y != 0 {
-    (d.x * n.y - d.y * n.x, d.z * n.y, n.y)
+proof fn lift_keeps_reach(view: View, direction: Direction2, point: Point3) {
+  claim along(view.lift(direction), point) == terms2.along(direction, view.show(point))
+}
+
+// A vector's part along the axis that's dropped.
+spec fn View.depth(self, d: Direction3) -> Int {
+  if @normal.z != 0 { d.z } else if @normal.y != 0 { d.y } else { d.x }
+}
+
+// The direction in the shadow that's the same as this one, if this one has no depth.
+spec fn View.lower(self, d: Direction3) -> Direction2 {
+  (u, v) = if @normal.z != 0 {
+    (d.x, d.y)
+  } else if @normal.y != 0 {
+    (d.x, d.z)
   } else {
-    (d.y * n.x, d.z * n.x, n.x)
+    (d.y, d.z)
   }
 
-  (x, y) = if scale > 0 { (u, v) } else { (-u, -v) }
-  if @is_mirrored { Direction2 { x: y, y: x } } else { Direction2 { x, y } }
+  if @is_mirrored { Direction2 { x: v, y: u } } else { Direction2 { x: u, y: v } }
 }
+
+spec fn mix(a: Int, d: Direction3, b: Int, n: Direction3) -> Direction3 {
+  opaque
+  Direction3 { x: a * d.x - b * n.x, y: a * d.y - b * n.y, z: a * d.z - b * n.z }
+}
+
+// Adding some of the normal to a direction keeps the order of a plane's points.
+proof fn mix_keeps_order(a: Int, d: Direction3, b: Int, n: Direction3, p: Point3, q: Point3) {
+  require a > 0, along(n, p) == along(n, q), along(d, p) < along(d, q)
+  claim along(mix(a, d, b, n), p) < along(mix(a, d, b, n), q)
+
+  // The normal's share is the same for both.
+  prove along(mix(a, d, b, n), q) - along(mix(a, d, b, n), p)
+    == a * (along(d, q) - along(d, p)) - b * (along(n, q) - along(n, p))
+}
+
+// Takes away enough of the normal to leave no depth.
+spec fn View.without_depth(self, d: Direction3) -> Direction3 {
+  scale = @depth(@normal)
+  if scale > 0 { mix(scale, d, @depth(d), @normal) } else { mix(-scale, d, -@depth(d), @normal) }
+}
+
+spec fn View.flatten(self, d: Direction3) -> Direction2 { @lower(@without_depth(d)) }
 
 proof fn flatten_keeps_order(view: View, d: Direction3, p: Point3, q: Point3) {
   require view.normal != zero(), along(view.normal, p) == along(view.normal, q)
-  claim if along(d, p) < along(d, q) {
-    terms2.along(view.flatten(d), view.show(p)) < terms2.along(view.flatten(d), view.show(q))
+  require along(d, p) < along(d, q)
+  claim terms2.along(view.flatten(d), view.show(p)) < terms2.along(view.flatten(d), view.show(q))
+
+  // Go from the direction to one with no depth, and from that to the shadow.
+  scale = view.depth(view.normal)
+  if scale > 0 {
+    mix_keeps_order(scale, d, view.depth(d), view.normal, p, q)
+  } else {
+    mix_keeps_order(-scale, d, -view.depth(d), view.normal, p, q)
   }
 
-  n = view.normal
-  (scale, part) = if n.z != 0 { (n.z, d.z) } else if n.y != 0 { (n.y, d.y) } else { (n.x, d.x) }
-  gain = terms2.along(view.flatten(d), view.show(q)) - terms2.along(view.flatten(d), view.show(p))
-  prove (if scale > 0 { gain } else { -gain })
-    == scale * (along(d, q) - along(d, p)) - part * (along(n, q) - along(n, p))
+  lifting_undoes_flattening(view, d)
+  lift_keeps_reach(view, view.flatten(d), p)
+  lift_keeps_reach(view, view.flatten(d), q)
+}
+
+proof fn lifting_undoes_flattening(view: View, d: Direction3) {
+  claim view.lift(view.flatten(d)) == view.without_depth(d)
 }
 
 pub proof fn shadows_are_distinct(view: View, p: Point3, q: Point3) {
