@@ -68,19 +68,39 @@ In 3D the worst case is quadratic. The slowest input that was tried is two inter
 `locate` takes logarithmic time in 2D, and may look at every face in 3D. `farthest` looks at every corner.
 
 ## What's proved
-- A hull is refused exactly when some coordinate is beyond ±1,000,000,000.
-- The cross and dot products behind every decision can't overflow, for any accepted points and any direction.
+The proofs cover all of 2D and every flat hull in 3D. **They stop short of building a solid:** that its faces wrap your points is only tested.
+
+"The hull" here is the mathematical one. A point is in it when no line or plane separates it from the corners, and a point can't be dropped when some direction has it strictly farther than all the others (geometry/terms2.stet and terms3.stet).
+
+For every hull:
+- It's refused exactly when some coordinate is beyond ±1,000,000,000, and `OutOfRange` names the first such point.
+- The cross and dot products behind every decision are exact and can't overflow, for any accepted points and any direction.
 - Every corner is one of your points, with a tag that you gave that point. Every corner of a merged hull is a corner of one of the two.
 - `farthest` returns a corner unless there are none. No other corner is farther, and ties go to the least.
+- `shape` says "solid" exactly when the corners don't share a plane, and otherwise goes by how many there are.
+- In 3D, each face has at least three corners, and its plane is the one through its first three. `triangles` is exactly each face in turn, cut into a fan from its first corner.
 
-The proofs about tags are checked with Int tags.
+In 2D, and in 3D when the points share a plane (so for an empty hull, a point, a segment or a flat polygon):
+- Every input is inside or on its hull.
+- The corners are exactly the distinct points that can't be dropped, in the order given above. A repeated point keeps its first tag, and in a merge the first hull's.
+- `locate` is exact, for any point at all.
+- No input is farther than `farthest`'s corner.
+- Input order doesn't change the corners' points, and merging gives the same ones as building from both sets. In 3D, that's when both sets together share a plane.
+
+For a solid:
+- `locate` answers by every face. A point within the limit is outside exactly when it's above some face's plane, and inside exactly when it's below them all. One beyond the limit is outside.
+
+The proofs are about calls that return, so they don't rule out a panic or an endless loop. Those about tags are checked with Int tags. A project that imports the package proves some of this again, which took about half a minute the first time.
+
+## What's checked at run time
+- Points that don't share a plane get a solid, with at least four faces and four corners that don't share one. That's checked on every call, and a failure would panic.
+- Many indexes inside the algorithms are checked too, so a bad one would panic.
 
 ## What's only tested
-Quickhull itself isn't proved. These are tested on repeated, collinear, coplanar and extreme points, against brute-force models (tests/) where there's an answer to compare:
-- Every input is inside or on its hull, and the corners are exactly the points that can't be dropped.
-- The faces are the right ones, convex, facing outward and closed.
-- `locate` is right, and no input is farther than `farthest`'s corner.
-- Input order doesn't change the hull, and merging gives the hull of both sets.
-- A repeated point keeps its first tag, and `OutOfRange` names the first bad point.
+Quickhull for solids isn't proved, and nor is joining its triangles into faces. These are tested on repeated, collinear, coplanar and extreme points, against brute-force models (tests/) where there's an answer to compare:
+- Every input is inside or on its solid, and the corners are exactly the points that can't be dropped, sorted, each with its first tag.
+- The faces are the right ones, sorted, convex, facing outward and closed. That includes a flat polygon's two. The triangles cover them exactly.
+- So `locate` is right for a solid, and no input is farther than `farthest`'s corner.
+- Input order doesn't change a solid or any hull's faces, and merging gives the hull of both sets, tags and all.
 
-test/large.stet checks hulls of 200,000 points. The indexes inside the algorithms are checked at run time, so a bad one would panic.
+test/large.stet checks hulls of 200,000 points, though in 3D it locates only a hundred of each one's inputs, and every input of hulls of 2,000. slow/importer.sh, which the gate doesn't run, checks that a project that adds the package can prove it.
