@@ -4,6 +4,7 @@
 // The result is a closed surface of triangles, none of them of zero area. Several may lie in one
 // plane, and a vertex may have ended up in the middle of a face or an edge of the hull.
 
+import random
 import ./points { Plane, Safe3, find_farthest, reach3 }
 
 // A point, and its position in the input.
@@ -60,7 +61,13 @@ pub fn wrap(points: [Safe3], seed: [Int; 4]) -> Mesh {
   for index, point in points { builder.assign(Site { point, index }) }
   builder.queue_fresh()
 
-  while builder.pending.pop_front() is some(triangle) { builder.raise(triangle) }
+  // Taking the triangles in any regular order can add a curve's points one after another, and then
+  // each rebuilds the same long fan of triangles. The hull doesn't depend on the order.
+  var rng = random.new(0)
+  while not builder.pending.is_empty() {
+    builder.raise(builder.pending.swap_remove(rng.below(builder.pending.size)))
+  }
+
   Mesh { vertices: take builder.vertices, triangles: take builder.triangles }
 }
 
@@ -71,8 +78,8 @@ type Builder {
   points: ProofOnly<List<Safe3>>,
   vertices: List<Site>,
   triangles: List<Triangle> = [],
-  vacant: List<Int> = [],         // Removed triangles, whose places can be used again.
-  pending: Deque<Int> = Deque(),  // It has every triangle with points outside, and may have others.
+  vacant: List<Int> = [],   // Removed triangles, whose places can be used again.
+  pending: List<Int> = [],  // It has every triangle with points outside, and may have others.
   // The rest describe the step that's under way, and are kept here to reuse their memory.
   visible: List<Int> = [],
   horizon: List<HorizonEdge> = [],
@@ -178,16 +185,13 @@ fn Builder.assign(edit self, site: Site) {
   }
 }
 
-// Each triangle waits its turn, so that the hull grows evenly. Finishing one area first is kinder
-// to the cache, but leaves long fans of triangles to be rebuilt again and again, which takes
-// quadratic time on a cylinder.
 fn Builder.queue_fresh(edit self) {
   claim every triangle in old @fresh {
-    @triangles[triangle].outside.is_empty() or @pending.items().has(triangle)
+    @triangles[triangle].outside.is_empty() or @pending.has(triangle)
   }
 
   for triangle in @fresh {
-    if not @triangles[triangle].outside.is_empty() { @pending.push_back(triangle) }
+    if not @triangles[triangle].outside.is_empty() { @pending.push(triangle) }
   }
 
   @fresh.clear()
