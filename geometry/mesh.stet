@@ -151,10 +151,13 @@ fn Builder.add_cone(edit self, apex: Site) {
     @fresh_from[start] = triangle
   }
 
-  for triangle in @fresh {
-    following = @fresh_from[@triangles[triangle].vertices[1]]
-    @triangles[triangle].neighbors[1] = following
-    @triangles[following].neighbors[2] = triangle
+  // Going once around the tip links the fresh triangles, and lists them in that order.
+  var current = @fresh[0]
+  for edit listed in @fresh {
+    following = @fresh_from[@triangles[current].vertices[1]]
+    @triangles[current].neighbors[1] = following
+    @triangles[following].neighbors[2] = current
+    (listed, current) = (current, following)
   }
 }
 
@@ -168,7 +171,10 @@ fn Builder.add_triangle(edit self, vertices: [Int; 3], neighbors: [Int; 3]) -> I
   place
 }
 
-// Gives a point to the first fresh triangle that it's above, or else drops it.
+// This many fresh triangles are quicker to try in turn than to search.
+const few_triangles = 16
+
+// Gives a point to a fresh triangle that it's above, or else drops it.
 fn Builder.assign(edit self, site: Site) {
   proved require are_sites_of([site], @points)
 
@@ -177,12 +183,36 @@ fn Builder.assign(edit self, site: Site) {
     @triangles.get(triangle) is some(owner) and owner.outside.has(site)
   }) or every triangle in @fresh { not @triangles[triangle].plane.is_below(site.point) }
 
+  // The search is only a shortcut, so a point is never dropped on its word.
+  if @fresh.size > few_triangles {
+    edit facing = @triangles[@fresh[@find_facing(site.point)]]
+    if facing.plane.is_below(site.point) {
+      facing.outside.push(site)
+      return
+    }
+  }
+
   for triangle in @fresh {
     if @triangles[triangle].plane.is_below(site.point) {
       @triangles[triangle].outside.push(site)
       return
     }
   }
+}
+
+// Searches the fresh cone for the triangle that faces a point. The plane through the point and the
+// cone's first edge cuts the cone again in that triangle. If the point is outside the cone, it's
+// above that one, unless it's in the plane of the first.
+fn Builder.find_facing(self, point: Safe3) -> Int {
+  require not @fresh.is_empty()
+  claim 0 <= result < @fresh.size
+
+  [start, _, tip] = @triangles[@fresh[0]].vertices
+  cut = Plane.through(@vertices[start].point, point, @vertices[tip].point)
+  @fresh[..@fresh.size - 1].partition_point(triangle => {
+    end = @triangles[triangle].vertices[1]
+    cut.is_below(@vertices[end].point)
+  })
 }
 
 fn Builder.queue_fresh(edit self) {

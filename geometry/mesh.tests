@@ -2,6 +2,8 @@ import random
 import ./points { Point3, are_in_line, max_coordinate }
 import ./span
 
+fn xyz(x: Int, y: Int, z: Int) -> Safe3 { Point3 { x, y, z } }
+
 fn check_mesh(points: [Safe3]) {
   :space(a, b, c, d) = span.of(points) else return
   mesh = wrap(points, [a, b, c, d])
@@ -32,5 +34,30 @@ test "the mesh is closed, and no point is above any of its triangles" (seed: Int
       y: rng.between(-limit, limit),
       z: rng.between(-limit, limit),
     }))
+  }
+}
+
+// A wrong answer would only cost time, so no other test here would notice it.
+test "the search of a cone finds a triangle that a point is above, if there's one" (seed: Int) {
+  var rng = random.new(seed)
+  points = List.filled_by(rng.between(3, 40), i => xyz(i, i * i, 0)) + [xyz(1, 2, -1)]
+  :space(a, b, c, d) = span.of(points) else never
+  Mesh { vertices, triangles } = wrap(points, [a, b, c, d])
+
+  // The apex is above the whole floor, and may also be above some triangles of the underside.
+  apex = xyz(rng.between(-9, 50), rng.between(-9, 1600), rng.between(1, 9))
+  first = triangles.find_where(each => not each.is_removed and each.plane.is_below(apex)) else never
+  var builder = Builder { points: proof_only(points + [apex]), vertices, triangles }
+  builder.remove_visible(first, apex)
+  builder.add_cone(Site { point: apex, index: points.size })
+
+  planes = builder.fresh.map(triangle => builder.triangles[triangle].plane)
+  for _ in 0..200 {
+    near = rng.choice(points + [apex]) else never
+    point =
+      xyz(near.x + rng.between(-2, 2), near.y + rng.between(-2, 2), near.z + rng.between(-2, 2))
+    if planes[0].holds(point) { continue }
+    expect planes[builder.find_facing(point)].is_below(point)
+      == planes.any(plane => plane.is_below(point))
   }
 }
