@@ -336,6 +336,7 @@ pub fn Hull3.locate(self, point: Point3) -> Location {
 
 // Whether a point is inside or on the hull.
 pub fn Hull3.contains(self, point: Point3) -> Bool {
+  claim if @shape() != :solid { result == terms3.encloses(points_of(@corners), point) }
   claim if @shape() == :solid {
     result
       == (point.is_in_range()
