@@ -20,6 +20,8 @@ fn main() -> u8 {
     report("3D {cloud}", points, () => convex.hull3(points).corners.size)
   }
 
+  arcs = clouds.half_hidden_arc(count)
+  report("3D arcs", arcs, () => convex.hull3(arcs).corners.size)
   0
 }
 

@@ -22,6 +22,10 @@ fn main() {
     check_every_input(clouds.points3(cloud, modest_count))
   }
 
+  Console.print("3D arcs")
+  check3(clouds.half_hidden_arc(count))
+  check_every_input(clouds.half_hidden_arc(modest_count))
+
   bowl = convex.hull3(clouds.points3(:bowl, count))
   verify(bowl.corners.size == count, "every point of a paraboloid is a corner")
 }
