@@ -3,6 +3,7 @@
 ## Open questions
 - **Is the middle of a flat hull "inside" or "on" it?** The spec doesn't say. Here it's "on": only a polygon in 2D and a solid in 3D have an inside.
 - **Which tag does a repeated point keep?** The first in the input, and in a merge the first hull's. So input order can change a tag, though never the shape.
+- **How slow may a solid with many corners be?** The spec says that building usually costs about a sort, and can be quadratic. A filled shape costs a few sorts, but a million points on a sphere cost about a hundred, and a few shapes are still quadratic (README.md has the times). Ruling those out would mean dropping points on the word of a binary search that's only tested. Here, a point is dropped only after every new triangle has been tried.
 
 ## Rules that must always hold
 1. Every point that I put in lies inside or on its hull.

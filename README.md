@@ -58,14 +58,15 @@ These times are from bench/main.stet, for a million points on one core. Sorting 
 |-|-:|-:|
 | 2D, filling a disk | 329 | 30 ms |
 | 2D, on a circle | 258,764 | 120 ms |
-| 3D, filling a cube | 285 | 100 ms |
-| 3D, filling a ball | 4,454 | 190 ms |
-| 3D, on the rims of a cylinder | 419,988 | 1.2 s |
-| 3D, on a sphere | 1,000,000 | 3.9 s |
+| 3D, filling a cube | 285 | 180 ms |
+| 3D, filling a ball | 4,454 | 220 ms |
+| 3D, on two arcs at right angles | 145,892 | 1.2 s |
+| 3D, on the rims of a cylinder | 419,988 | 2.4 s |
+| 3D, on a sphere | 1,000,000 | 6.1 s |
 
-In 3D the worst case is quadratic. The slowest input that was tried is two interlocked circles at right angles, where 200,000 points took 3 s. Building a solid needs about 700 bytes for each corner.
+In 3D, building can take quadratic time, and no bound on it is proved. The slowest of several thousand shapes that were tried is a thin ellipse at right angles to a circle, where a million points took 11 s. Building a solid needs about 700 bytes for each corner.
 
-`locate` takes logarithmic time in 2D, and may look at every face in 3D. `farthest` looks at every corner.
+`locate` takes logarithmic time in 2D, and in 3D may look at every face, or at every edge of a flat polygon. `farthest` looks at every corner.
 
 ## What's proved
 The proofs cover all of 2D and every flat hull in 3D. **They stop short of building a solid:** that its faces wrap your points is only tested.
@@ -83,7 +84,7 @@ For every hull:
 In 2D, and in 3D when the points share a plane (so for an empty hull, a point, a segment or a flat polygon):
 - Every input is inside or on its hull.
 - The corners are exactly the distinct points that can't be dropped, in the order given above. A repeated point keeps its first tag, and in a merge the first hull's.
-- `locate` is exact, for any point at all.
+- `locate` and `contains` are exact, for any point at all.
 - No input is farther than `farthest`'s corner.
 - Input order doesn't change the corners' points, and merging gives the same ones as building from both sets. In 3D, that's when both sets together share a plane.
 
@@ -103,4 +104,4 @@ Quickhull for solids isn't proved, and nor is joining its triangles into faces. 
 - So `locate` is right for a solid, and no input is farther than `farthest`'s corner.
 - Input order doesn't change a solid or any hull's faces, and merging gives the hull of both sets, tags and all.
 
-test/large.stet checks hulls of 200,000 points, though in 3D it locates only a hundred of each one's inputs, and every input of hulls of 2,000. slow/importer.sh, which the gate doesn't run, checks that a project that adds the package can prove it.
+test/large.stet checks hulls of 200,000 points, though in 3D it locates only a hundred of each one's inputs, and every input of hulls of 2,000. test/speed.stet checks that pairs of arcs, which are hard for quickhull, take at most twice as long as a sphere. slow/importer.sh, which the gate doesn't run, checks that a project that adds the package can prove it.
