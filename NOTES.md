@@ -1,9 +1,7 @@
 # Notes
 
 ## Open questions
-- **Is the middle of a flat hull "inside" or "on" it?** The spec doesn't say. Here it's "on": only a polygon in 2D and a solid in 3D have an inside.
-- **Which tag does a repeated point keep?** The first in the input, and in a merge the first hull's. So input order can change a tag, though never the shape.
-- **How slow may a solid with many corners be?** The spec says that building usually costs about a sort, and can be quadratic. A filled shape costs a few sorts, but a million points on a sphere cost about a hundred, and a few shapes are still quadratic (README.md has the times). Ruling those out would mean dropping points on the word of a binary search that's only tested. Here, a point is dropped only after every new triangle has been tried.
+None.
 
 ## Rules that must always hold
 1. Every point that I put in lies inside or on its hull.
@@ -13,9 +11,17 @@
 5. "Inside", "on" and "outside" are exact, even one unit from a face and even when the hull is flat.
 6. No point of mine is farther in a direction than the corner that I'm given.
 7. A coordinate that's too large is refused, and no other is. Nothing ever overflows.
+8. Two hulls are called apart exactly when they share no point, and every direction that I'm given shows what it says.
+9. No move passes through a hull unnoticed, however thin the hull or long the move.
+10. A hull is apart from, touches or overlaps a one-point hull exactly when that point is outside, on or inside it.
 
 ## Other rules
 - A zero direction makes every corner tie, so `farthest` returns the least.
 - A face's corners start with its least, and faces are sorted by their lists of corners.
 - A face's normal is the cross product at its first three corners, and isn't reduced.
 - In 3D, an empty hull, a point and a segment have no faces and no triangles.
+- Hulls that share a point touch if shifts as tiny as you like could part them, and otherwise overlap. An empty hull is apart from everything.
+- The times of a move are exact fractions in lowest terms, from 0 to 1 inclusive. A move that only slides or grazes isn't an overlap.
+- A direction is nonzero, has no common factor and fits a point's coordinates. The same shapes, offset and move always give the same one.
+- An offset or a move with a coordinate beyond ±2,000,000,000 is refused, even with an empty hull. If both are, the refusal names the offset.
+- For round hulls, either collision question usually takes under 0.1 ms at 50 corners each, and under 20 ms at 5,000 each.
