@@ -5,6 +5,8 @@
 
 pub module
 
+import ./geometry/collision
+import ./geometry/difference { Shift }
 import ./geometry/outline
 import ./geometry/points as geometry { Safe2, Safe3 }
 import ./geometry/proofs/plane
@@ -16,6 +18,9 @@ import ./geometry/terms3
 // A hull's coordinates go from -max_coordinate to max_coordinate, which is 1,000,000,000.
 pub const max_coordinate = geometry.max_coordinate
 
+// An offset's or a move's coordinates go from -max_shift to max_shift, which is 2,000,000,000.
+pub const max_shift = difference.max_shift
+
 pub type Point2 = geometry.Point2
 pub type Point3 = geometry.Point3
 pub type Plane = geometry.Plane
@@ -23,6 +28,14 @@ pub type Face = surface.Face
 
 // :inside, :on or :outside. A hull with no area, or in 3D no volume, has no inside.
 pub type Location = geometry.Location
+
+// How two hulls meet:
+// - :apart(direction) if they share no point. Along the direction, all of the second is strictly
+//   farther than all of the first. It's none if either is empty.
+// - :touching(direction) if they share a point, but shifts as tiny as you like could part them.
+//   Along the direction, all of the second is at least as far as all of the first.
+// - :overlapping if they'd still share a point after every tiny enough shift.
+pub type Contact<Point> = collision.Contact<Point>
 
 // A point with the caller's own data. A hull that was built without tags has () for each.
 pub data Tagged<Point, Tag> { point: Point, tag: Tag }
@@ -60,6 +73,15 @@ pub data OutOfRange { index: Int }
 OutOfRange is Shown {
   fn text(self) -> Text {
     "point {@index} has a coordinate that isn't from {-max_coordinate} to {max_coordinate}"
+  }
+}
+
+// Which argument has a coordinate beyond max_shift. If both do, it's the offset.
+pub type TooFar = offset | move
+
+TooFar is Shown {
+  fn text(self) -> Text {
+    "the {@name} has a coordinate that isn't from {-max_shift} to {max_shift}"
   }
 }
 
@@ -375,4 +397,13 @@ pub fn Hull3.merge(self, other: Hull3<Tag>) -> Hull3<Tag> {
   }
 
   wrap3(@corners + other.corners, @points + other.points)
+}
+
+// Says how this hull meets another, which counts as shifted by the offset.
+pub fn Hull3.contact<Tag: Owned + Copy, OtherTag: Owned + Copy>(
+  self,
+  other: Hull3<OtherTag>,
+  offset: Point3,
+) -> Contact<Point3> fails TooFar {
+  collision.contact3(@points, other.points, Shift.of(offset) else fail TooFar.offset)
 }

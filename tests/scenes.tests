@@ -1,0 +1,82 @@
+// Pairs of hulls to try, and how they meet, worked out by brute force. It uses none
+// of the package's arithmetic.
+
+import convex { Contact, Point3, max_coordinate }
+import random
+
+pub fn xyz(x: Int, y: Int, z: Int) -> Point3 { Point3 { x, y, z } }
+
+// Neither list is empty.
+pub data Scene { first: List<Point3>, second: List<Point3>, offset: Point3 }
+
+// Most of these make corners, edges and faces meet exactly, and the extremes make them only just
+// fail to.
+pub type Spread = tight | loose | extremes | anywhere | flat | straight
+
+pub fn Scene.draw(edit rng: random.Rng, spread: Spread) -> Scene {
+  axes = [near_origin(edit rng, 1), near_origin(edit rng, 2)]
+  Scene {
+    first: List.filled_by(rng.between(1, 5), _ => draw_point(edit rng, spread, axes)),
+    second: List.filled_by(rng.between(1, 5), _ => draw_point(edit rng, spread, axes)),
+    offset: minus(draw_point(edit rng, spread, axes), draw_point(edit rng, spread, axes)),
+  }
+}
+
+fn draw_point(edit rng: random.Rng, spread: Spread, axes: [Point3; 2]) -> Point3 {
+  [u, v] = axes
+  (s, t) = (rng.between(-2, 2), rng.between(-2, 2))
+  match spread {
+    :tight => near_origin(edit rng, 1)
+    :loose => near_origin(edit rng, 3)
+    :extremes => xyz(extreme(edit rng), extreme(edit rng), extreme(edit rng))
+    :anywhere => near_origin(edit rng, max_coordinate)
+    :flat => xyz(s * u.x + t * v.x, s * u.y + t * v.y, s * u.z + t * v.z)
+    :straight => xyz(s * u.x, s * u.y, s * u.z)
+  }
+}
+
+fn near_origin(edit rng: random.Rng, limit: Int) -> Point3 {
+  xyz(rng.between(-limit, limit), rng.between(-limit, limit), rng.between(-limit, limit))
+}
+
+fn extreme(edit rng: random.Rng) -> Int {
+  [-max_coordinate, 1 - max_coordinate, 0, max_coordinate - 1, max_coordinate][rng.below(5)]
+}
+
+pub fn minus(a: Point3, b: Point3) -> Point3 { xyz(a.x - b.x, a.y - b.y, a.z - b.z) }
+
+fn dot(a: Point3, b: Point3) -> i128 { i128(a.x) * b.x + i128(a.y) * b.y + i128(a.z) * b.z }
+
+fn cross(a: Point3, b: Point3) -> Point3 {
+  xyz(a.y * b.z - a.z * b.y, a.z * b.x - a.x * b.z, a.x * b.y - a.y * b.x)
+}
+
+// If any direction shows that the hulls are apart or touch, then one that's at right angles to two
+// of their edges or the axes does. This counts every pair of a hull's points as an edge.
+fn Scene.directions(self) -> List<Point3> {
+  var edges: List<Point3> = [xyz(1, 0, 0), xyz(0, 1, 0), xyz(0, 0, 1)]
+  for points in [@first, @second] {
+    for at, a in points { edges.append(points[..at].map(b => minus(a, b))) }
+  }
+
+  edges.flat_map(u => edges.map(v => cross(u, v))).filter(direction => direction != xyz(0, 0, 0))
+}
+
+// How far all of the shifted second hull is beyond all of the first.
+fn Scene.gap(self, direction: Point3) -> i128 {
+  front = @first.map(point => dot(direction, point)).max() else never
+  back = @second.map(point => dot(direction, point)).min() else never
+  back + dot(direction, @offset) - front
+}
+
+fn is_reduced(direction: Point3) -> Bool { direction.x.gcd(direction.y).gcd(direction.z) == 1 }
+
+pub fn Scene.check_contact(self, contact: Contact<Point3>) {
+  widest = @directions().map(direction => @gap(direction)).max() else never
+  match contact {
+    :apart(found) =>
+      expect found is some(direction) and is_reduced(direction) and @gap(direction) > 0
+    :touching(direction) => expect widest == 0 and is_reduced(direction) and @gap(direction) == 0
+    :overlapping => expect widest < 0
+  }
+}
