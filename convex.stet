@@ -5,7 +5,7 @@
 
 pub module
 
-import ./geometry/collision
+import ./geometry/collision { lifted }
 import ./geometry/difference { Shift }
 import ./geometry/outline
 import ./geometry/points as geometry { Safe2, Safe3 }
@@ -204,6 +204,15 @@ pub fn Hull2.merge(self, other: Hull2<Tag>) -> Hull2<Tag> {
   claim terms2.is_hull_of(points_of(result.corners), points_of(@corners + other.corners))
 
   wrap2(@corners + other.corners, @points + other.points)
+}
+
+// Says how this hull meets another, which counts as shifted by the offset.
+pub fn Hull2.contact<Tag: Owned + Copy, OtherTag: Owned + Copy>(
+  self,
+  other: Hull2<OtherTag>,
+  offset: Point2,
+) -> Contact<Point2> fails TooFar {
+  collision.contact2(@points, other.points, Shift.of(lifted(offset)) else fail TooFar.offset)
 }
 
 // A convex hull in space: nothing, a point, a segment, a flat polygon or a solid.

@@ -1,8 +1,8 @@
 // How two hulls meet, worked out from where a line crosses their difference.
 
 import ./crossing
-import ./difference { Difference, Normal, Shift }
-import ./points { Point3, Safe3 }
+import ./difference { Difference, Normal, Padding, Shift }
+import ./points { Point2, Point3, Safe2, Safe3 }
 import ./portal { Course, Missed }
 import ./ratios { gcd }
 
@@ -11,6 +11,24 @@ pub type Contact<Point> =
   | apart(Point?)  // There's no direction if a hull is empty.
   | touching(Point)
   | overlapping
+
+// Hulls in the plane meet just as they would in space, if the first were a prism with the second
+// halfway up it.
+const prism: Padding = Point3 { x: 0, y: 0, z: 1 }
+
+pub fn lifted(point: Point2) -> Point3 { Point3 { x: point.x, y: point.y, z: 0 } }
+
+fn lifted_all(points: [Safe2]) -> List<Safe3> { points.map(point => lifted(point)) }
+
+pub fn contact2(first: [Safe2], second: [Safe2], offset: Shift) -> Contact<Point2> {
+  if first.is_empty() or second.is_empty() { return :apart(none) }
+  (a, b) = (lifted_all(first), lifted_all(second))
+  match find_contact(Difference { first: a, second: b, offset, padding: prism }) {
+    :apart(normal) => :apart(normal.map(found => direction2(found)))
+    :touching(normal) => :touching(direction2(normal))
+    :overlapping => :overlapping
+  }
+}
 
 pub fn contact3(first: [Safe3], second: [Safe3], offset: Shift) -> Contact<Point3> {
   if first.is_empty() or second.is_empty() { return :apart(none) }
@@ -30,6 +48,12 @@ fn find_contact(difference: Difference) -> Contact<Normal> {
   if nearest.height() < 0 { return :apart(nearest.normal) }
   if nearest.height() == 0 { return :touching(nearest.normal) }
   if found.graze is some(normal) { :touching(normal) } else { :overlapping }
+}
+
+// A plane that parts the prism from the second hull still does when it's stood upright.
+fn direction2(normal: Normal) -> Point2 {
+  upright = direction3(Normal { ..normal, z: 0 })
+  Point2 { x: upright.x, y: upright.y }
 }
 
 // A face of a difference is parallel to two edges of the hulls or axes. Their cross product is at

@@ -6,8 +6,10 @@ import random
 
 pub fn xyz(x: Int, y: Int, z: Int) -> Point3 { Point3 { x, y, z } }
 
-// Neither list is empty.
-pub data Scene { first: List<Point3>, second: List<Point3>, offset: Point3 }
+pub fn minus(a: Point3, b: Point3) -> Point3 { xyz(a.x - b.x, a.y - b.y, a.z - b.z) }
+
+// Neither list is empty. In 2D, every z is zero.
+pub data Scene { first: List<Point3>, second: List<Point3>, offset: Point3, is_2d: Bool = false }
 
 // Most of these make corners, edges and faces meet exactly, and the extremes make them only just
 // fail to.
@@ -21,6 +23,18 @@ pub fn Scene.draw(edit rng: random.Rng, spread: Spread) -> Scene {
     offset: minus(draw_point(edit rng, spread, axes), draw_point(edit rng, spread, axes)),
   }
 }
+
+pub fn Scene.draw_2d(edit rng: random.Rng, spread: Spread) -> Scene {
+  scene = Scene.draw(edit rng, spread)
+  Scene {
+    first: scene.first.map(flattened),
+    second: scene.second.map(flattened),
+    offset: flattened(scene.offset),
+    is_2d: true,
+  }
+}
+
+fn flattened(point: Point3) -> Point3 { xyz(point.x, point.y, 0) }
 
 fn draw_point(edit rng: random.Rng, spread: Spread, axes: [Point3; 2]) -> Point3 {
   [u, v] = axes
@@ -43,8 +57,6 @@ fn extreme(edit rng: random.Rng) -> Int {
   [-max_coordinate, 1 - max_coordinate, 0, max_coordinate - 1, max_coordinate][rng.below(5)]
 }
 
-pub fn minus(a: Point3, b: Point3) -> Point3 { xyz(a.x - b.x, a.y - b.y, a.z - b.z) }
-
 fn dot(a: Point3, b: Point3) -> i128 { i128(a.x) * b.x + i128(a.y) * b.y + i128(a.z) * b.z }
 
 fn cross(a: Point3, b: Point3) -> Point3 {
@@ -59,7 +71,9 @@ fn Scene.directions(self) -> List<Point3> {
     for at, a in points { edges.append(points[..at].map(b => minus(a, b))) }
   }
 
-  edges.flat_map(u => edges.map(v => cross(u, v))).filter(direction => direction != xyz(0, 0, 0))
+  edges
+    .flat_map(u => edges.map(v => cross(u, v)))
+    .filter(direction => direction != xyz(0, 0, 0) and (direction.z == 0 or not @is_2d))
 }
 
 // How far all of the shifted second hull is beyond all of the first.
