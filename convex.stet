@@ -11,6 +11,7 @@ import ./geometry/outline
 import ./geometry/points as geometry { Safe2, Safe3 }
 import ./geometry/proofs/plane
 import ./geometry/proofs/space
+import ./geometry/ratios
 import ./geometry/surface
 import ./geometry/terms2
 import ./geometry/terms3
@@ -36,6 +37,11 @@ pub type Location = geometry.Location
 //   Along the direction, all of the second is at least as far as all of the first.
 // - :overlapping if they'd still share a point after every tiny enough shift.
 pub type Contact<Point> = collision.Contact<Point>
+
+// When two hulls meet on a move: { first, last, overlaps, direction }. Each time is a Fraction,
+// which is { numerator, denominator } in lowest terms.
+pub type Encounter<Point> = collision.Encounter<Point>
+pub type Fraction = ratios.Fraction
 
 // A point with the caller's own data. A hull that was built without tags has () for each.
 pub data Tagged<Point, Tag> { point: Point, tag: Tag }
@@ -213,6 +219,19 @@ pub fn Hull2.contact<Tag: Owned + Copy, OtherTag: Owned + Copy>(
   offset: Point2,
 ) -> Contact<Point2> fails TooFar {
   collision.contact2(@points, other.points, Shift.of(lifted(offset)) else fail TooFar.offset)
+}
+
+// Says when another hull meets this one, as it goes in a straight line from the offset at time 0 to
+// the offset plus the move at time 1. It returns none if they're apart throughout.
+pub fn Hull2.sweep<Tag: Owned + Copy, OtherTag: Owned + Copy>(
+  self,
+  other: Hull2<OtherTag>,
+  offset: Point2,
+  move: Point2,
+) -> Encounter<Point2>? fails TooFar {
+  safe_offset = Shift.of(lifted(offset)) else fail TooFar.offset
+  safe_move = Shift.of(lifted(move)) else fail TooFar.move
+  collision.sweep2(@points, other.points, safe_offset, safe_move)
 }
 
 // A convex hull in space: nothing, a point, a segment, a flat polygon or a solid.
@@ -415,4 +434,17 @@ pub fn Hull3.contact<Tag: Owned + Copy, OtherTag: Owned + Copy>(
   offset: Point3,
 ) -> Contact<Point3> fails TooFar {
   collision.contact3(@points, other.points, Shift.of(offset) else fail TooFar.offset)
+}
+
+// Says when another hull meets this one, as it goes in a straight line from the offset at time 0 to
+// the offset plus the move at time 1. It returns none if they're apart throughout.
+pub fn Hull3.sweep<Tag: Owned + Copy, OtherTag: Owned + Copy>(
+  self,
+  other: Hull3<OtherTag>,
+  offset: Point3,
+  move: Point3,
+) -> Encounter<Point3>? fails TooFar {
+  safe_offset = Shift.of(offset) else fail TooFar.offset
+  safe_move = Shift.of(move) else fail TooFar.move
+  collision.sweep3(@points, other.points, safe_offset, safe_move)
 }

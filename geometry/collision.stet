@@ -1,16 +1,28 @@
 // How two hulls meet, worked out from where a line crosses their difference.
 
 import ./crossing
-import ./difference { Difference, Normal, Padding, Shift }
+import ./difference { Difference, Normal, Padding, Shift, origin }
 import ./points { Point2, Point3, Safe2, Safe3 }
 import ./portal { Course, Missed }
-import ./ratios { gcd }
+import ./ratios { Fraction, gcd, reduced }
 
 // Each direction points from the first hull toward the second.
 pub type Contact<Point> =
   | apart(Point?)  // There's no direction if a hull is empty.
   | touching(Point)
   | overlapping
+
+// The part of a move during which two hulls share a point.
+pub data Encounter<Point> {
+  // Both are from 0 to 1, and the hulls meet at both.
+  first: Fraction,
+  last: Fraction,
+  // It's false if they only ever touch.
+  overlaps: Bool,
+  // It shows that they touch at the first time, and points against the move. It's none if they
+  // already meet at time 0.
+  direction: Point?,
+}
 
 // Hulls in the plane meet just as they would in space, if the first were a prism with the second
 // halfway up it.
@@ -39,6 +51,29 @@ pub fn contact3(first: [Safe3], second: [Safe3], offset: Shift) -> Contact<Point
   }
 }
 
+pub fn sweep2(first: [Safe2], second: [Safe2], offset: Shift, move: Shift) -> Encounter<Point2>? {
+  if first.is_empty() or second.is_empty() { return none }
+  (a, b) = (lifted_all(first), lifted_all(second))
+  found = try find_encounter(Difference { first: a, second: b, offset, padding: prism }, move)
+  Encounter {
+    first: found.first,
+    last: found.last,
+    overlaps: found.overlaps,
+    direction: found.direction.map(normal => direction2(normal)),
+  }
+}
+
+pub fn sweep3(first: [Safe3], second: [Safe3], offset: Shift, move: Shift) -> Encounter<Point3>? {
+  if first.is_empty() or second.is_empty() { return none }
+  found = try find_encounter(Difference { first, second, offset }, move)
+  Encounter {
+    first: found.first,
+    last: found.last,
+    overlaps: found.overlaps,
+    direction: found.direction.map(normal => direction3(normal)),
+  }
+}
+
 // Any line through the origin would do. Along an axis, the normals that are beside it stay small.
 const sideways: Course = Point3 { x: 1, y: 0, z: 0 }
 
@@ -48,6 +83,35 @@ fn find_contact(difference: Difference) -> Contact<Normal> {
   if nearest.height() < 0 { return :apart(nearest.normal) }
   if nearest.height() == 0 { return :touching(nearest.normal) }
   if found.graze is some(normal) { :touching(normal) } else { :overlapping }
+}
+
+const start = Fraction { numerator: 0, denominator: 1 }
+const end = Fraction { numerator: 1, denominator: 1 }
+
+// The hulls meet whenever the part of the move that's been made is a point of their difference.
+fn find_encounter(difference: Difference, move: Shift) -> Encounter<Normal>? {
+  if move == origin {
+    contact = find_contact(difference)
+    if contact is :apart(_) { return none }
+    return Encounter { first: start, last: end, overlaps: contact is :overlapping, direction: none }
+  }
+
+  found = crossing.find(difference, move) catch Missed { .. } { return none }
+
+  // The line meets each wall at the time distance / speed.
+  (entry_distance, entry_speed) = (-found.entry.height(), -found.entry.normal.reach(move))
+  (exit_distance, exit_speed) = (found.exit.height(), found.exit.normal.reach(move))
+  if entry_distance > entry_speed or exit_distance < 0 { return none }
+
+  starts_apart = entry_distance > 0
+  first = if starts_apart { reduced(entry_distance, entry_speed) } else { start }
+  last = if exit_distance < exit_speed { reduced(exit_distance, exit_speed) } else { end }
+  Encounter {
+    first,
+    last,
+    overlaps: found.graze is none and first != last,
+    direction: if starts_apart { found.entry.normal } else { none },
+  }
 }
 
 // A plane that parts the prism from the second hull still does when it's stood upright.

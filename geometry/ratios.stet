@@ -18,3 +18,17 @@ pub fn gcd(first: Wide, second: Wide) -> i128 {
 
   a
 }
+
+// It's in lowest terms, with a positive denominator, so == compares values.
+pub data Fraction { numerator: i128, denominator: i128 }
+
+pub Fraction is Shown {
+  fn text(self) -> Text { "{@numerator}/{@denominator}" }
+}
+
+pub fn reduced(numerator: Wide, denominator: Wide) -> Fraction {
+  require denominator > 0
+
+  factor = gcd(numerator, denominator)
+  Fraction { numerator: numerator / factor, denominator: denominator / factor }
+}

@@ -8,3 +8,7 @@ test gcd {
 }
 
 expect gcd(huge * 15, huge * -35) == huge * 5
+
+expect "{reduced(6, 8)}" == "3/4"
+expect "{reduced(0, huge)}" == "0/1"
+expect "{reduced(huge, huge)}" == "1/1"

@@ -1,6 +1,8 @@
-import convex { Contact, Hull2, Location, Point2, Point3, Tagged, hull2, max_coordinate, max_shift }
+import convex {
+  Contact, Encounter, Hull2, Location, Point2, Point3, Tagged, hull2, max_coordinate, max_shift,
+}
 import random
-import ./scenes { Scene, Spread, minus, xyz }
+import ./scenes { Scene, Spread, describe, minus, xyz }
 
 const far = max_coordinate
 const zero = xy(0, 0)
@@ -21,6 +23,17 @@ fn contact_in(scene: Scene) -> Contact<Point3> {
     :apart(direction) => :apart(direction.map(up))
     :touching(direction) => :touching(up(direction))
     :overlapping => :overlapping
+  }
+}
+
+fn sweep_in(scene: Scene) -> Encounter<Point3>? {
+  (first, second) = (hull2(scene.first.map(down)), hull2(scene.second.map(down)))
+  found = try first.sweep(second, down(scene.offset), down(scene.move))
+  Encounter {
+    first: found.first,
+    last: found.last,
+    overlaps: found.overlaps,
+    direction: found.direction.map(up),
   }
 }
 
@@ -88,5 +101,44 @@ test "a hull meets a point as that point is located" (seed: Int) {
       expect location_of(hull.contact(dot, point)) == hull.locate(point)
       expect location_of(dot.contact(hull, xy(-point.x, -point.y))) == hull.locate(point)
     }
+  }
+}
+
+test "a crate on a floor slides, rests, lifts off or sinks, with no direction" {
+  (move, expected) = each(
+    (xy(10, 0), "0/1 to 1/1, only touching"),
+    (zero, "0/1 to 1/1, only touching"),
+    (xy(0, 8), "0/1 to 0/1, only touching"),
+    (xy(0, -10), "0/1 to 1/2, overlapping"),
+  )
+
+  found = box(xy(-50, -1), xy(50, 0)).sweep(box(zero, xy(4, 4)), zero, move)
+  expect describe(found) == expected and found?.direction is none
+}
+
+test "a crate lands just as its move ends" {
+  found = box(xy(-50, -1), xy(50, 0)).sweep(box(zero, xy(4, 4)), xy(0, 3), xy(6, -3))
+  expect describe(found) == "1/1 to 1/1, only touching" and found?.direction == xy(0, 1)
+}
+
+test "no move meets an empty hull" {
+  other = each(hull2([]), box(zero, xy(4, 4)))
+  move = each(zero, xy(1, 2))
+  expect other.sweep(hull2([]), zero, move) is none and hull2([]).sweep(other, zero, move) is none
+}
+
+test "a move beyond the limit is refused, and the offset is named first" {
+  hull = each(hull2([]), hull2([zero]))
+  part = each(max_shift + 1, -max_shift - 1, Int.max_value(), Int.min_value())
+  bad = each(xy(part, 0), xy(0, part))
+  expect hull.sweep(hull, zero, bad) fails :move
+  expect hull.sweep(hull, bad, zero) fails :offset
+  expect hull.sweep(hull, bad, bad) fails :offset
+}
+
+test "scattered hulls meet on a move as in the model" (seed: Int) {
+  var rng = random.new(seed)
+  for spread in Spread.all {
+    for scene in Scene.draw_2d(edit rng, spread).variations() { scene.check_sweep(sweep_in(scene)) }
   }
 }

@@ -1,6 +1,6 @@
 import convex { Contact, Hull3, Location, Point3, Tagged, TooFar, hull3, max_coordinate, max_shift }
 import random
-import ./scenes { Scene, Spread, minus, xyz }
+import ./scenes { Scene, Spread, describe, minus, xyz }
 
 const far = max_coordinate
 const zero = xyz(0, 0, 0)
@@ -95,5 +95,67 @@ test "the answer depends only on the shapes, and not on their tags or order" (se
       convex.tagged_hull3(scene.second.sorted().map(point => Tagged { point, tag: Text("a") }))
     expect first.contact(second, scene.offset)
       == hull3(scene.first).contact(hull3(scene.second), scene.offset)
+    expect first.sweep(second, scene.offset, scene.move)
+      == hull3(scene.first).sweep(hull3(scene.second), scene.offset, scene.move)
+  }
+}
+
+test "neither a box nor a point passes through a flat wall" {
+  wall = box(xyz(10, -5, -5), xyz(10, 5, 5))
+  crate = wall.sweep(box(zero, xyz(2, 2, 2)), zero, xyz(100, 0, 0))
+  expect describe(crate) == "2/25 to 1/10, overlapping" and crate?.direction == xyz(-1, 0, 0)
+
+  ray = wall.sweep(hull3([zero]), zero, xyz(100, 0, 0))
+  expect describe(ray) == "1/10 to 1/10, only touching" and ray?.direction == xyz(-1, 0, 0)
+  expect wall.sweep(hull3([zero]), zero, xyz(9, 0, 0)) is none
+}
+
+test "a colour's line to grey enters the gamut" {
+  gamut = hull3([zero, xyz(255, 0, 0), xyz(0, 255, 0), xyz(0, 0, 255)])
+  found = gamut.sweep(hull3([xyz(200, 200, 200)]), zero, xyz(-150, -150, -150))
+  expect describe(found) == "23/30 to 1/1, overlapping" and found?.direction == xyz(1, 1, 1)
+}
+
+test "the longest ray meets the widest triangle at an exact time" {
+  triangle = hull3([xyz(far, -far, 1 - far), xyz(2 - far, far, -far), xyz(-far, 4 - far, far)])
+  found = triangle.sweep(hull3([xyz(far, far, far)]), zero, xyz(-2 * far, -2 * far, 1 - 2 * far))
+  time = "1999999996500000003499999999/2999999996000000004499999999"
+  expect describe(found) == "{time} to {time}, only touching"
+  expect found?.direction
+    == xyz(1_999_999_999_000_000_002, 1_999_999_998_000_000_001, 1_999_999_996_000_000_004)
+}
+
+// The segments are diagonals of the whole space, so their normal is nearly the largest Int.
+test "the longest direction fits in a point, and can be given to farthest" {
+  first = hull3([xyz(-far, -far, 0), xyz(far, far - 1, 1)])
+  second = hull3([xyz(-far, far, 0), xyz(far - 1, -far, 0)])
+  direction = first.sweep(second, xyz(0, 0, 9), xyz(0, 0, -20))?.direction else never
+  expect direction == xyz(-2_000_000_000, -1_999_999_999, 7_999_999_996_000_000_001)
+  expect first.farthest(direction) is not none
+}
+
+test "no move meets an empty hull" {
+  other = each(hull3([]), hull3([zero, xyz(4, 0, 0), xyz(0, 4, 0)]))
+  move = each(zero, xyz(1, 2, 3))
+  expect other.sweep(hull3([]), zero, move) is none and hull3([]).sweep(other, zero, move) is none
+}
+
+test "a move beyond the limit is refused, and the offset is named first" {
+  hull = each(hull3([]), box(xyz(-far, -far, -far), xyz(far, far, far)))
+  part = each(2_000_000_001, -2_000_000_001, Int.max_value(), Int.min_value())
+  bad = each(xyz(part, 0, 0), xyz(0, part, 0), xyz(0, 0, part))
+  expect hull.sweep(hull, zero, bad) fails :move
+  expect hull.sweep(hull, bad, zero) fails :offset
+  expect hull.sweep(hull, bad, bad) fails :offset
+}
+
+expect "{TooFar.move}" == "the move has a coordinate that isn't from -2000000000 to 2000000000"
+
+test "scattered hulls meet on a move as in the model" (seed: Int) {
+  var rng = random.new(seed)
+  for spread in Spread.all {
+    for scene in Scene.draw(edit rng, spread).variations() {
+      scene.check_sweep(hull3(scene.first).sweep(hull3(scene.second), scene.offset, scene.move))
+    }
   }
 }

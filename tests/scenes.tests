@@ -1,7 +1,8 @@
 // Pairs of hulls to try, and how they meet, worked out by brute force. It uses none
 // of the package's arithmetic.
 
-import convex { Contact, Point3, max_coordinate }
+import big { Integer }
+import convex { Contact, Encounter, Fraction, Point3, max_coordinate }
 import random
 
 pub fn xyz(x: Int, y: Int, z: Int) -> Point3 { Point3 { x, y, z } }
@@ -9,7 +10,13 @@ pub fn xyz(x: Int, y: Int, z: Int) -> Point3 { Point3 { x, y, z } }
 pub fn minus(a: Point3, b: Point3) -> Point3 { xyz(a.x - b.x, a.y - b.y, a.z - b.z) }
 
 // Neither list is empty. In 2D, every z is zero.
-pub data Scene { first: List<Point3>, second: List<Point3>, offset: Point3, is_2d: Bool = false }
+pub data Scene {
+  first: List<Point3>,
+  second: List<Point3>,
+  offset: Point3,
+  move: Point3,
+  is_2d: Bool = false,
+}
 
 // Most of these make corners, edges and faces meet exactly, and the extremes make them only just
 // fail to.
@@ -21,6 +28,7 @@ pub fn Scene.draw(edit rng: random.Rng, spread: Spread) -> Scene {
     first: List.filled_by(rng.between(1, 5), _ => draw_point(edit rng, spread, axes)),
     second: List.filled_by(rng.between(1, 5), _ => draw_point(edit rng, spread, axes)),
     offset: minus(draw_point(edit rng, spread, axes), draw_point(edit rng, spread, axes)),
+    move: minus(draw_point(edit rng, spread, axes), draw_point(edit rng, spread, axes)),
   }
 }
 
@@ -30,8 +38,26 @@ pub fn Scene.draw_2d(edit rng: random.Rng, spread: Spread) -> Scene {
     first: scene.first.map(flattened),
     second: scene.second.map(flattened),
     offset: flattened(scene.offset),
+    move: flattened(scene.move),
     is_2d: true,
   }
+}
+
+// The same hulls on other moves, which stand still, or start, end or pass where two of their points
+// are together.
+pub fn Scene.variations(self) -> List<Scene> {
+  together = minus(@first[0], @second[0])
+  scenes: List<Scene> = [
+    self,
+    Scene { ..self, move: xyz(0, 0, 0) },
+    Scene { ..self, offset: together },
+    Scene { ..self, offset: minus(together, @move) },
+    Scene { ..self, offset: minus(together, xyz(@move.x / 2, @move.y / 2, @move.z / 2)) },
+  ]
+
+  scenes.filter(scene => {
+    [scene.offset.x, scene.offset.y, scene.offset.z].all(part => part.abs() <= 2_000_000_000)
+  })
 }
 
 fn flattened(point: Point3) -> Point3 { xyz(point.x, point.y, 0) }
@@ -93,4 +119,70 @@ pub fn Scene.check_contact(self, contact: Contact<Point3>) {
     :touching(direction) => expect widest == 0 and is_reduced(direction) and @gap(direction) == 0
     :overlapping => expect widest < 0
   }
+}
+
+// A time that needn't be in lowest terms. Its denominator is positive.
+data Time { numerator: i128, denominator: i128 }
+
+fn Time.of(fraction: Fraction) -> Time {
+  (numerator, denominator) = (fraction.numerator, fraction.denominator)
+  factor = Integer.from_i128(numerator).magnitude.gcd(Integer.from_i128(denominator).magnitude)
+  expect denominator > 0 and factor.to_u64() == 1
+  Time { numerator, denominator }
+}
+
+fn Time.compare(self, other: Time) -> Int {
+  product(@numerator, other.denominator).compare(product(other.numerator, @denominator))
+}
+
+fn product(a: i128, b: i128) -> Integer { Integer.from_i128(a).mul(Integer.from_i128(b)) }
+
+// The sign of the gap at some time.
+fn Scene.gap_at(self, direction: Point3, time: Time) -> Int {
+  product(@gap(direction), time.denominator)
+    .add(product(dot(direction, @move), time.numerator))
+    .sign()
+}
+
+// The hulls meet while there's no gap in any direction.
+fn Scene.meeting_times(self) -> (Time, Time)? {
+  var first = Time { numerator: 0, denominator: 1 }, last = Time { numerator: 1, denominator: 1 }
+  for direction in @directions() {
+    (gap, speed) = (@gap(direction), dot(direction, @move))
+    if gap > 0 and gap + speed > 0 { return none }
+    if gap > 0 {
+      closes = Time { numerator: gap, denominator: -speed }
+      if closes.compare(first) > 0 { first = closes }
+    } else if gap + speed > 0 {
+      opens = Time { numerator: -gap, denominator: speed }
+      if opens.compare(last) < 0 { last = opens }
+    }
+  }
+
+  if first.compare(last) <= 0 { (first, last) } else { none }
+}
+
+pub fn Scene.check_sweep(self, encounter: Encounter<Point3>?) {
+  times = @meeting_times()
+  expect (encounter is none) == (times is none)
+  found = encounter else return
+  (first, last) = times else return
+  expect Time.of(found.first).compare(first) == 0 and Time.of(found.last).compare(last) == 0
+
+  // If they ever overlap, then they do at all times between the first and the last, such as this.
+  between = Time {
+    numerator: first.numerator + last.numerator,
+    denominator: first.denominator + last.denominator,
+  }
+
+  expect found.overlaps == @directions().all(direction => @gap_at(direction, between) < 0)
+  expect (found.direction is none) == (first.numerator == 0)
+  if found.direction is some(direction) {
+    expect is_reduced(direction) and @gap_at(direction, first) == 0 and dot(direction, @move) < 0
+  }
+}
+
+pub fn describe<Point>(encounter: Encounter<Point>?) -> Text {
+  found = encounter else return "none"
+  "{found.first} to {found.last}, {if found.overlaps { "overlapping" } else { "only touching" }}"
 }
