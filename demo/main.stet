@@ -1,6 +1,6 @@
 // Two uses of the package: a printer's reachable colours in 3D, and a game's collision shape in 2D.
 
-import convex { Point2, Point3, Tagged }
+import convex { Hull2, Point2, Point3, Tagged }
 
 fn main() {
   show_gamut()
@@ -27,6 +27,12 @@ fn show_gamut() {
 
   pumpkin = Point3 { x: 235, y: 125, z: 25 }
   Console.print("Pumpkin is {gamut.locate(pumpkin)} it.")
+
+  // A one-point hull on a move is a ray.
+  to_gray = Point3 { x: 140 - pumpkin.x, y: 140 - pumpkin.y, z: 135 - pumpkin.z }
+  if gamut.sweep(convex.hull3([pumpkin]), Point3 { x: 0, y: 0, z: 0 }, to_gray) is some(found) {
+    Console.print("It comes into reach {found.first} of the way to gray.")
+  }
 
   wider = gamut.merge(convex.tagged_hull3([swatch("orange", 255, 120, 0)]))
   Console.print("With an orange ink, pumpkin is {wider.locate(pumpkin)} it.")
@@ -65,5 +71,28 @@ fn show_collision_shape() {
     }
 
     Console.print("{row}   {line}")
+  }
+
+  show_collisions(hull)
+}
+
+// The wall is built once, at x = 20, and the ship is placed by an offset.
+fn show_collisions(ship: Hull2) {
+  wall = convex.hull2([Point2 { x: 20, y: -50 }, Point2 { x: 20, y: 50 }])
+  Console.print("")
+  for x in [7, 8, 9] {
+    verb = match wall.contact(ship, Point2 { x, y: 0 }) {
+      :apart(_) => "is clear of"
+      :touching(_) => "touches"
+      :overlapping => "overlaps"
+    }
+
+    Console.print("At x = {x}, the ship {verb} the wall.")
+  }
+
+  // It's clear of the wall at both ends of this move.
+  if wall.sweep(ship, Point2 { x: 0, y: 0 }, Point2 { x: 100, y: 10 }) is some(hit) {
+    Console.print("At full speed, it's in the wall from time {hit.first} to {hit.last}.")
+    if hit.direction is some(away) { Console.print("It bounces off along ({away.x}, {away.y}).") }
   }
 }

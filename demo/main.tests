@@ -1,12 +1,13 @@
 import system { FakeLog, FakeStdout }
 
-test "an orange ink brings pumpkin into reach, and the ship is wrapped tightly" {
+test "an orange ink brings pumpkin into reach, and the ship is wrapped and hits a wall" {
   var stdout = FakeStdout.new()
   code = with Console = edit stdout, Log = FakeLog.new() { main() }
   expect code == 0
   expect stdout.out.utf8_lossy() == """
     The gamut is a solid with 6 faces: cyan, black, magenta, paper, yellow.
     Pumpkin is outside it.
+    It comes into reach 11641/58502 of the way to gray.
     With an orange ink, pumpkin is inside it.
     The reddest swatch is orange.
 
@@ -16,6 +17,12 @@ test "an orange ink brings pumpkin into reach, and the ship is wrapped tightly" 
     ....#########..   ..o+++++++++o..
     ...####........   ..o+++++o......
     ..###..........   ..ooo..........
+
+    At x = 7, the ship is clear of the wall.
+    At x = 8, the ship touches the wall.
+    At x = 9, the ship overlaps the wall.
+    At full speed, it's in the wall from time 2/25 to 9/50.
+    It bounces off along (-1, 0).
 
     """
 }
