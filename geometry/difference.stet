@@ -5,6 +5,7 @@
 must only panic explicitly
 
 import ./points { Point3, Safe3, find_farthest }
+import ./terms3 { Direction3, along, extent, gap, opposite }
 
 // An offset or a move can carry a hull from one end of the coordinates to the other.
 pub const max_shift = 2_000_000_000
@@ -30,6 +31,8 @@ const max_part: i128 = i128(1) << 67
 
 type NormalPart = i128 where -max_part <= it <= max_part
 
+pub spec fn Normal.direction(self) -> Direction3 { Direction3 { x: @x, y: @y, z: @z } }
+
 pub fn step(from: Spot, to: Spot) -> Step {
   Point3 { x: to.x - from.x, y: to.y - from.y, z: to.z - from.z }
 }
@@ -46,7 +49,11 @@ pub fn Normal.across(u: Step, v: Step) -> Normal {
 pub fn Normal.reversed(self) -> Normal { Normal { x: -@x, y: -@y, z: -@z } }
 
 // How far a point is along the normal, times the normal's length.
-pub fn Normal.reach(self, point: Spot) -> i128 { @x * point.x + @y * point.y + @z * point.z }
+pub fn Normal.reach(self, point: Spot) -> i128 {
+  claim result == along(@direction(), point)
+
+  @x * point.x + @y * point.y + @z * point.z
+}
 
 // The second hull is already shifted by the offset, so the hulls meet if this holds the origin.
 pub data Difference {
@@ -59,14 +66,36 @@ pub data Difference {
 
 pub type Padding = Point3 where 0 <= it.x <= 1 and 0 <= it.y <= 1 and 0 <= it.z <= 1
 
+// How far the difference reaches in a direction.
+pub spec fn Difference.bound(self, d: Direction3) -> Int {
+  opaque
+  padded(@padding.x, d.x) + padded(@padding.y, d.y) + padded(@padding.z, d.z)
+    - gap(@first, @second, @offset, d)
+}
+
+pub spec fn padded(padding: Int, part: Int) -> Int {
+  if padding == 0 { 0 } else { max(part, -part) }
+}
+
+pub spec fn Difference.has(self, point: Point3) -> Bool {
+  opaque
+  every d: Direction3 { along(d, point) <= @bound(d) }
+}
+
 // A plane that touches a difference at this point, and has none of it on the normal's side.
 pub data Wall { normal: Normal, point: Spot }
 
 // It's zero if the origin is on the wall, and negative if the wall parts it from the difference.
 pub fn Wall.height(self) -> i128 { @normal.reach(@point) }
 
+pub spec fn Difference.has_wall(self, wall: Wall) -> Bool {
+  @has(wall.point) and along(wall.normal.direction(), wall.point) == @bound(wall.normal.direction())
+}
+
 // It looks at every corner of both hulls.
 pub fn Difference.wall(self, normal: Normal) -> Wall {
+  claim result.normal == normal, @has_wall(result)
+
   a = farthest(@first, normal)
   b = farthest(@second, normal.reversed())
   point = Point3 {
@@ -75,11 +104,16 @@ pub fn Difference.wall(self, normal: Normal) -> Wall {
     z: a.z - b.z - @offset.z + if normal.z < 0 { -@padding.z } else { @padding.z },
   }
 
+  prove every d: Direction3 { along(d, point) <= @bound(d) } by {
+    prove along(d, a) <= extent(@first, d), along(opposite(d), b) <= extent(@second, opposite(d))
+  }
+
   Wall { normal, point }
 }
 
 fn farthest(corners: [Safe3], normal: Normal) -> Safe3 {
   require corners.size > 0
+  claim corners.has(result), along(normal.direction(), result) == extent(corners, normal.direction())
 
   corners[find_farthest(corners, corner => normal.reach(corner)) else never]
 }

@@ -79,3 +79,23 @@ pub spec fn is_ascending(corners: [Point3]) -> Bool {
     every i in 0..j { corners[i] < corners[j] }
   }
 }
+
+pub spec fn opposite(direction: Direction3) -> Direction3 {
+  Direction3 { x: -direction.x, y: -direction.y, z: -direction.z }
+}
+
+// How far the farthest of the points is. No point of their hull is farther.
+pub spec fn extent(points: [Point3], direction: Direction3) -> Int {
+  opaque
+  claim every point in points { along(direction, point) <= result }
+  claim points.size == 0 or any point in points { along(direction, point) == result }
+
+  last = points.last() else return 0
+  if points.size == 1 { return along(direction, last) }
+  max(extent(points[..points.size - 1], direction), along(direction, last))
+}
+
+// How far all of the shifted second hull is beyond all of the first. Neither may be empty.
+pub spec fn gap(first: [Point3], second: [Point3], offset: Point3, direction: Direction3) -> Int {
+  along(direction, offset) - extent(second, opposite(direction)) - extent(first, direction)
+}
