@@ -5,7 +5,8 @@
 must only panic explicitly
 
 import ./points { Point3, Safe3, find_farthest }
-import ./terms3 { Direction3, along, extent, gap, opposite }
+import ./terms3 { Direction3, along, extent, gap, opposite, zero }
+import ./times { Time }
 
 // An offset or a move can carry a hull from one end of the coordinates to the other.
 pub const max_shift = 2_000_000_000
@@ -69,7 +70,9 @@ pub type Padding = Point3 where 0 <= it.x <= 1 and 0 <= it.y <= 1 and 0 <= it.z 
 // How far the difference reaches in a direction.
 pub spec fn Difference.bound(self, d: Direction3) -> Int {
   opaque
-  padded(@padding.x, d.x) + padded(@padding.y, d.y) + padded(@padding.z, d.z)
+  padded(@padding.x, d.x)
+    + padded(@padding.y, d.y)
+    + padded(@padding.z, d.z)
     - gap(@first, @second, @offset, d)
 }
 
@@ -80,6 +83,27 @@ pub spec fn padded(padding: Int, part: Int) -> Int {
 pub spec fn Difference.has(self, point: Point3) -> Bool {
   opaque
   every d: Direction3 { along(d, point) <= @bound(d) }
+}
+
+// Whether it has the point that's reached at some time, by going along a course from the origin.
+pub spec fn Difference.holds(self, course: Point3, time: Time) -> Bool {
+  opaque
+  every d: Direction3 {
+    time.numerator * along(d, course) <= time.denominator * @bound(d)
+  }
+}
+
+// Whether the line is in a plane with this normal, and none of the difference is beyond that.
+pub spec fn Difference.is_grazed(self, course: Point3, normal: Direction3) -> Bool {
+  normal != zero() and along(normal, course) == 0 and @bound(normal) <= 0
+}
+
+// Whether the difference sticks out on every side of the line.
+pub spec fn Difference.is_pierced(self, course: Point3) -> Bool {
+  opaque
+  every d: Direction3 {
+    if d != zero() and along(d, course) == 0 { @bound(d) > 0 }
+  }
 }
 
 // A plane that touches a difference at this point, and has none of it on the normal's side.
@@ -113,7 +137,8 @@ pub fn Difference.wall(self, normal: Normal) -> Wall {
 
 fn farthest(corners: [Safe3], normal: Normal) -> Safe3 {
   require corners.size > 0
-  claim corners.has(result), along(normal.direction(), result) == extent(corners, normal.direction())
+  claim corners.has(result),
+    along(normal.direction(), result) == extent(corners, normal.direction())
 
   corners[find_farthest(corners, corner => normal.reach(corner)) else never]
 }

@@ -87,6 +87,7 @@ pub spec fn opposite(direction: Direction3) -> Direction3 {
 // How far the farthest of the points is. No point of their hull is farther.
 pub spec fn extent(points: [Point3], direction: Direction3) -> Int {
   opaque
+
   claim every point in points { along(direction, point) <= result }
   claim points.size == 0 or any point in points { along(direction, point) == result }
 
