@@ -85,12 +85,20 @@ pub spec fn Difference.has(self, point: Point3) -> Bool {
   every d: Direction3 { along(d, point) <= @bound(d) }
 }
 
-// Whether it has the point that's reached at some time, by going along a course from the origin.
+// How far beyond it you are at some time, going along a course from the origin. This is multiplied
+// by the time's denominator.
+pub spec fn Difference.gap_at(self, course: Point3, time: Time, d: Direction3) -> Int {
+  time.numerator * along(d, course) - time.denominator * @bound(d)
+}
+
 pub spec fn Difference.holds(self, course: Point3, time: Time) -> Bool {
   opaque
-  every d: Direction3 {
-    time.numerator * along(d, course) <= time.denominator * @bound(d)
-  }
+  every d: Direction3 { @gap_at(course, time, d) <= 0 }
+}
+
+pub spec fn Difference.surrounds(self, course: Point3, time: Time) -> Bool {
+  opaque
+  every d: Direction3 { d == zero() or @gap_at(course, time, d) < 0 }
 }
 
 // Whether the line is in a plane with this normal, and none of the difference is beyond that.

@@ -1,12 +1,20 @@
 // The words that claims about the times of a move are written in. None of this is ever run.
 
-// A fraction whose parts have no limit, and needn't be in lowest terms.
+// A fraction whose parts have no limit, and needn't be in lowest terms. The comparisons are only
+// right if the denominators are positive.
 pub spec data Time { numerator: Int, denominator: Int }
 
-// Whether it's from 0 to 1, with a positive denominator.
-pub spec fn Time.is_on_move(self) -> Bool { @denominator > 0 and 0 <= @numerator <= @denominator }
+pub spec fn Time.start() -> Time { Time { numerator: 0, denominator: 1 } }
 
-// Both denominators have to be positive.
+pub spec fn Time.end() -> Time { Time { numerator: 1, denominator: 1 } }
+
 pub spec fn Time.is_before(self, other: Time) -> Bool {
   @numerator * other.denominator < other.numerator * @denominator
 }
+
+pub spec fn Time.equals(self, other: Time) -> Bool {
+  not @is_before(other) and not other.is_before(self)
+}
+
+// Whether it's from 0 to 1, with a positive denominator.
+pub spec fn Time.is_on_move(self) -> Bool { @denominator > 0 and 0 <= @numerator <= @denominator }
