@@ -5,13 +5,15 @@
 
 pub module
 
-import ./geometry/collision { lifted }
+import ./geometry/collision { Shift2 }
 import ./geometry/difference { Shift }
 import ./geometry/outline
 import ./geometry/points as geometry { Safe2, Safe3 }
 import ./geometry/proofs/plane
 import ./geometry/proofs/space
 import ./geometry/ratios
+import ./geometry/scene2 { Scene2 }
+import ./geometry/scene3 { Scene3 }
 import ./geometry/surface
 import ./geometry/terms2
 import ./geometry/terms3
@@ -218,7 +220,11 @@ pub fn Hull2.contact<Tag: Owned + Copy, OtherTag: Owned + Copy>(
   other: Hull2<OtherTag>,
   offset: Point2,
 ) -> Contact<Point2> fails TooFar {
-  collision.contact2(@points, other.points, Shift.of(lifted(offset)) else fail TooFar.offset)
+  spec scene = Scene2.still(points_of(@corners), points_of(other.corners), offset)
+
+  claim if scene2.is_shift(offset) { succeeds and scene.has_contact(result) } else { fails :offset }
+
+  collision.contact2(@points, other.points, Shift2.of(offset) else fail TooFar.offset)
 }
 
 // Says when another hull meets this one, as it goes in a straight line from the offset at time 0 to
@@ -229,8 +235,14 @@ pub fn Hull2.sweep<Tag: Owned + Copy, OtherTag: Owned + Copy>(
   offset: Point2,
   move: Point2,
 ) -> Encounter<Point2>? fails TooFar {
-  safe_offset = Shift.of(lifted(offset)) else fail TooFar.offset
-  safe_move = Shift.of(lifted(move)) else fail TooFar.move
+  spec scene = Scene2 { first: points_of(@corners), second: points_of(other.corners), offset, move }
+
+  claim (fails :offset) == not scene2.is_shift(offset)
+  claim (fails :move) == (scene2.is_shift(offset) and not scene2.is_shift(move))
+  claim if succeeds { scene.has_encounter(result) }
+
+  safe_offset = Shift2.of(offset) else fail TooFar.offset
+  safe_move = Shift2.of(move) else fail TooFar.move
   collision.sweep2(@points, other.points, safe_offset, safe_move)
 }
 
@@ -433,6 +445,10 @@ pub fn Hull3.contact<Tag: Owned + Copy, OtherTag: Owned + Copy>(
   other: Hull3<OtherTag>,
   offset: Point3,
 ) -> Contact<Point3> fails TooFar {
+  spec scene = Scene3.still(points_of(@corners), points_of(other.corners), offset)
+
+  claim if scene3.is_shift(offset) { succeeds and scene.has_contact(result) } else { fails :offset }
+
   collision.contact3(@points, other.points, Shift.of(offset) else fail TooFar.offset)
 }
 
@@ -444,6 +460,12 @@ pub fn Hull3.sweep<Tag: Owned + Copy, OtherTag: Owned + Copy>(
   offset: Point3,
   move: Point3,
 ) -> Encounter<Point3>? fails TooFar {
+  spec scene = Scene3 { first: points_of(@corners), second: points_of(other.corners), offset, move }
+
+  claim (fails :offset) == not scene3.is_shift(offset)
+  claim (fails :move) == (scene3.is_shift(offset) and not scene3.is_shift(move))
+  claim if succeeds { scene.has_encounter(result) }
+
   safe_offset = Shift.of(offset) else fail TooFar.offset
   safe_move = Shift.of(move) else fail TooFar.move
   collision.sweep3(@points, other.points, safe_offset, safe_move)

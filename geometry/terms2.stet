@@ -91,3 +91,28 @@ pub spec fn straddles(corners: [Point2], point: Point2) -> Bool {
   (any edge in 0..corners.size { side_of(corners, edge, point) > 0 })
     and any edge in 0..corners.size { side_of(corners, edge, point) < 0 }
 }
+
+pub spec fn direction_of(point: Point2) -> Direction2 { Direction2 { x: point.x, y: point.y } }
+
+pub spec fn zero() -> Direction2 { Direction2 { x: 0, y: 0 } }
+
+pub spec fn opposite(direction: Direction2) -> Direction2 {
+  Direction2 { x: -direction.x, y: -direction.y }
+}
+
+// How far the farthest of the points is. No point of their hull is farther.
+pub spec fn extent(points: [Point2], direction: Direction2) -> Int {
+  opaque
+
+  claim every point in points { along(direction, point) <= result }
+  claim points.size == 0 or any point in points { along(direction, point) == result }
+
+  last = points.last() else return 0
+  if points.size == 1 { return along(direction, last) }
+  max(extent(points[..points.size - 1], direction), along(direction, last))
+}
+
+// How far all of the shifted second hull is beyond all of the first. Neither may be empty.
+pub spec fn gap(first: [Point2], second: [Point2], offset: Point2, direction: Direction2) -> Int {
+  along(direction, offset) - extent(second, opposite(direction)) - extent(first, direction)
+}

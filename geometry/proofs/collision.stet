@@ -15,7 +15,6 @@ spec fn is_contact(contact: Contact<Normal>, difference: Difference) -> Bool {
 }
 
 spec fn is_encounter(encounter: Encounter<Normal>?, difference: Difference, move: Point3) -> Bool {
-  opaque
   found = encounter
     else return every time: Time { not (time.is_on_move() and difference.holds(move, time)) }
   found.has_sound_times()
