@@ -1,10 +1,14 @@
 // Rules that relate several calls, and calls that have the generic ones proved for real tags.
 
 import ./convex { Hull2, Hull3, Point2, Point3, Tagged, points_of }
+import ./geometry/proofs/laws
 import ./geometry/proofs/plane
 import ./geometry/proofs/space
+import ./geometry/scene2 { Scene2 }
+import ./geometry/scene3 { Scene3 }
 import ./geometry/terms2 { Direction2, encloses, is_beyond }
 import ./geometry/terms3 { is_flat }
+import ./geometry/times { Time }
 
 // Neither the order of the points nor repeating them changes the hull.
 pub proof fn order_is_ignored2(points: [Point2], others: [Point2]) {
@@ -126,6 +130,92 @@ pub proof fn no_input_is_farther3(points: [Point3], direction: Point3, point: Po
   if convex.hull3(points) returns hull {
     prove not terms3.is_beyond(points_of(hull.corners), terms3.direction_of(direction), point)
   }
+}
+
+// A hull is apart from, touches or overlaps one point as that point is outside, on or inside it.
+pub proof fn a_point_meets_as_it_is_located2(
+  hull: Hull2,
+  dot: Hull2,
+  offset: Point2,
+  point: Point2,
+) {
+  require dot.corners.size == 1
+  require point.x == dot.corners[0].point.x + offset.x, point.y == dot.corners[0].point.y + offset.y
+  claim if hull.contact(dot, offset) returns contact {
+    (contact is :apart(_)) == (hull.locate(point) == :outside)
+      and (contact is :overlapping) == (hull.locate(point) == :inside)
+  }
+
+  laws.meets_one_point2(
+    Scene2.still(points_of(hull.corners), points_of(dot.corners), offset),
+    point,
+  )
+}
+
+// Of a solid, this says that a point is apart just when it's outside the hull of the corners. That
+// the solid's faces agree is only tested.
+pub proof fn a_point_meets_as_it_is_located3(
+  hull: Hull3,
+  dot: Hull3,
+  offset: Point3,
+  point: Point3,
+) {
+  require dot.corners.size == 1, point.x == dot.corners[0].point.x + offset.x
+  require point.y == dot.corners[0].point.y + offset.y, point.z == dot.corners[0].point.z + offset.z
+  claim if hull.contact(dot, offset) returns contact {
+    (contact is :apart(_)) == not terms3.encloses(points_of(hull.corners), point)
+      and if hull.shape() != :solid {
+        (contact is :apart(_)) == (hull.locate(point) == :outside)
+          and (contact is :touching(_)) == (hull.locate(point) == :on)
+      }
+  }
+
+  laws.meets_one_point3(
+    Scene3.still(points_of(hull.corners), points_of(dot.corners), offset),
+    point,
+  )
+}
+
+// If a game would see a collision by stopping anywhere on a move, then sweep sees it too.
+pub proof fn no_stop_is_skipped2(
+  a: Hull2,
+  b: Hull2,
+  offset: Point2,
+  move: Point2,
+  time: Time,
+  stop: Point2,
+) {
+  require time.is_on_move()
+  require time.denominator * (stop.x - offset.x) == time.numerator * move.x
+  require time.denominator * (stop.y - offset.y) == time.numerator * move.y
+  claim if a.contact(b, stop) returns contact and a.sweep(b, offset, move) returns encounter {
+    contact is :apart(_)
+      or (encounter is some(found) and (found.overlaps or contact is :touching(_)))
+  }
+
+  scene = Scene2 { first: points_of(a.corners), second: points_of(b.corners), offset, move }
+  laws.stopping_changes_nothing2(scene, time, stop)
+}
+
+pub proof fn no_stop_is_skipped3(
+  a: Hull3,
+  b: Hull3,
+  offset: Point3,
+  move: Point3,
+  time: Time,
+  stop: Point3,
+) {
+  require time.is_on_move()
+  require time.denominator * (stop.x - offset.x) == time.numerator * move.x
+  require time.denominator * (stop.y - offset.y) == time.numerator * move.y
+  require time.denominator * (stop.z - offset.z) == time.numerator * move.z
+  claim if a.contact(b, stop) returns contact and a.sweep(b, offset, move) returns encounter {
+    contact is :apart(_)
+      or (encounter is some(found) and (found.overlaps or contact is :touching(_)))
+  }
+
+  scene = Scene3 { first: points_of(a.corners), second: points_of(b.corners), offset, move }
+  laws.stopping_changes_nothing3(scene, time, stop)
 }
 
 // A generic function is proved only for the types that the package gives it, and "a corner keeps

@@ -3,7 +3,7 @@
 import ../points { Point2, Safe2 }
 import ../terms2 {
   Direction2, along, area, encloses, following, is_beyond, is_convex, is_hull_of, is_needed,
-  is_outline, leads, preceding, side_of, straddles, surrounds,
+  is_outline, leads, preceding, side_of, straddles, surrounds, zero,
 }
 
 pub proof fn area_turns(a: Point2, b: Point2, c: Point2) {
@@ -391,6 +391,73 @@ pub proof fn rotation_is_convex(turned: [Point2], ring: [Point2], start: Int) {
   prove every edge in 0..size {
     every at in 0..size {
       at == edge or at == following(edge, size) or side_of(turned, edge, turned[at]) > 0
+    }
+  }
+}
+
+// Whether some corner is strictly farther than the point, in every direction.
+pub spec fn is_deep_in(corners: [Point2], point: Point2) -> Bool {
+  every d: Direction2 { d == zero() or along(d, point) < terms2.extent(corners, d) }
+}
+
+proof fn inside_angle(d: Direction2, a: Point2, v: Point2, b: Point2, p: Point2) {
+  require area(a, v, b) > 0, area(a, v, p) > 0, area(v, b, p) > 0
+  require along(d, a) <= along(d, v), along(d, b) <= along(d, v), d != zero()
+  claim along(d, p) < along(d, v)
+
+  balance(d, v, a, b, p)
+  area_turns(a, v, b)
+  area_turns(a, v, p)
+  (from_a, from_b) = (along(d, v) - along(d, a), along(d, v) - along(d, b))
+  prove d.x * area(a, v, b) == from_a * (b.y - v.y) + from_b * (v.y - a.y)
+  prove d.y * area(a, v, b) == from_a * (v.x - b.x) + from_b * (a.x - v.x)
+  prove from_a > 0 or from_b > 0
+  product_sign(area(v, b, p), from_a)
+  product_sign(area(v, p, a), from_b)
+}
+
+proof fn not_deep_beyond_edge(corners: [Point2], edge: Int, point: Point2) {
+  require is_outline(corners), corners.size >= 2, 0 <= edge < corners.size
+  require side_of(corners, edge, point) <= 0
+  claim not is_deep_in(corners, point)
+
+  (start, end) = (corners[edge], corners[following(edge, corners.size)])
+  along_outward(start, end, point)
+  prove every at in 0..corners.size {
+    along(outward(start, end), corners[at]) <= along(outward(start, end), start)
+  } by {
+    along_outward(start, end, corners[at])
+    area_turns(start, end, corners[at])
+  }
+
+  prove outward(start, end) != zero()
+  prove terms2.extent(corners, outward(start, end)) <= along(outward(start, end), point)
+}
+
+pub proof fn surrounded_is_deep(corners: [Point2], point: Point2) {
+  require is_outline(corners), corners.size > 0
+  claim surrounds(corners, point) == is_deep_in(corners, point)
+
+  if surrounds(corners, point) {
+    prove every d: Direction2 { d == zero() or along(d, point) < terms2.extent(corners, d) } by {
+      best = find_best(corners, d)
+      before = preceding(best, corners.size)
+      next = following(best, corners.size)
+      if d != zero() {
+        inside_angle(d, corners[before], corners[best], corners[next], point)
+      }
+    }
+  } else if corners.size == 1 {
+    d = Direction2 { x: if point.x < corners[0].x { -1 } else { 1 }, y: 0 }
+    prove terms2.extent(corners, d) <= along(d, point)
+  } else if corners.size == 2 {
+    area_turns(corners[0], corners[1], point)
+    not_deep_beyond_edge(corners, if side_of(corners, 0, point) <= 0 { 0 } else { 1 }, point)
+  } else {
+    prove every edge in 0..corners.size {
+      if side_of(corners, edge, point) <= 0 { not is_deep_in(corners, point) }
+    } by {
+      not_deep_beyond_edge(corners, edge, point)
     }
   }
 }
