@@ -6,7 +6,7 @@ import ./crossing { Crossing, time_at }
 import ./difference { Difference, Normal, Padding, Shift, is_within, max_shift, origin }
 import ./points { Point2, Point3, Safe2, Safe3 }
 import ./portal { Course, Missed }
-import ./proofs/meeting { compares_to_clipped, crossing_is_exact, in_order, is_clipped, keeps_sign }
+import ./proofs/meeting { compares_to_clipped, crossing_is_exact, is_clipped }
 import ./proofs/scenes {
   are_lifted, is_multiple, plane_agrees, plane_keeps_directions, space_agrees,
   space_keeps_directions, upright,
@@ -182,7 +182,6 @@ fn find_encounter(difference: Difference, move: Shift) -> Encounter<Normal>? {
   }
 
   proof ratios.one_is_coprime(0)
-  proof ratios.one_is_coprime(1)
   proof clipped_is_encounter(answer, found, difference, move)
   answer
 }

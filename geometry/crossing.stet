@@ -51,6 +51,7 @@ pub fn find(difference: Difference, course: Course) -> Crossing fails Missed {
 
   var padded = difference, flat: Normal? = none
   loop {
+    // The padding has added nothing to the line.
     invariant stands_in_for(padded, difference, course)
     invariant if flat is some(normal) {
       difference.is_grazed(course, normal.direction())
@@ -96,12 +97,13 @@ fn find_exit(difference: Difference, course: Course, start: Portal) -> Wall {
   proof first_portal_is_around(course, start)
   loop {
     invariant difference.has(a), difference.has(b), difference.has(c)
+
+    // The nudged line is strictly inside the portal.
     invariant nudged(course, a, b, start) > 0,
       nudged(course, b, c, start) > 0,
       nudged(course, c, a, start) > 0
 
     wall = difference.wall(Normal.across(step(a, b), step(a, c)))
-    prove wall.normal.direction() == terms3.cross(a, b, c)
     proof around_is_threaded(course, a, b, c, start)
     proof portal_is_held(difference, course, a, b, c)
     if wall.height() == wall.normal.reach(a) { return wall }
@@ -110,9 +112,6 @@ fn find_exit(difference: Difference, course: Course, start: Portal) -> Wall {
     at_a = nudged_side(course, apex, a, start)
     at_b = nudged_side(course, apex, b, start)
     at_c = nudged_side(course, apex, c, start)
-    proof nudged_flips(course, apex, a, start)
-    proof nudged_flips(course, apex, b, start)
-    proof nudged_flips(course, apex, c, start)
     if at_a > 0 and at_b < 0 {
       c = apex
     } else if at_b > 0 and at_c < 0 {

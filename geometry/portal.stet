@@ -68,7 +68,6 @@ pub fn find(difference: Difference, course: Course) -> Hit fails Missed | Flat {
   loop {
     invariant faces_origin(difference, course, a, b, c)
 
-    proof turns_flip(course, a.point, b.point, c.point)
     if side(course, b.point, c.point, origin) < 0 {
       a = c
     } else if side(course, c.point, a.point, origin) < 0 {
@@ -78,7 +77,6 @@ pub fn find(difference: Difference, course: Course) -> Hit fails Missed | Flat {
       return Hit { portal, graze: find_graze(difference, course, a, b, c) }
     }
 
-    proof along_leftward(course, a.point, b.point, a.point)
     c = wall_beside(difference, left_of(course, a.point, b.point))
     proof along_leftward(course, a.point, b.point, c.point)
   }
@@ -97,7 +95,6 @@ fn first_triangle(difference: Difference, course: Course) -> (Wall, Wall, Wall)
   across = Normal.across(course, axis)
   prove across.direction() != zero(), along(across.direction(), course) == 0
   (a, b) = both_walls(difference, across)
-  prove along(across.direction(), a.point) > along(across.direction(), b.point)
   proof lines.edge_has_a_left(course, a.point, b.point, a.normal.direction())
   (left, right) = both_walls(difference, left_of(course, a.point, b.point))
   proof along_leftward(course, a.point, b.point, left.point)

@@ -42,7 +42,6 @@ pub fn gcd(first: Wide, second: Wide) -> i128 {
     (a, b) = (b, a % b)
   }
 
-  proof weights_show_gcd(a, first, second, up.0, down.0)
   a
 }
 

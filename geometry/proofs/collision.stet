@@ -2,7 +2,7 @@
 
 part of collision
 
-// Whether a normal shows that the origin is on or outside the difference.
+// Whether the origin is outside, on or inside the difference, as a contact says.
 spec fn is_contact(contact: Contact<Normal>, difference: Difference) -> Bool {
   match contact {
     :apart(found) => found is some(normal) and difference.bound(normal.direction()) < 0
@@ -34,14 +34,6 @@ proof fn has_not_moved(difference: Difference, move: Point3, time: Time) {
   require time.denominator > 0, time.numerator == 0 or move == origin
   claim difference.holds(move, time) == difference.holds(origin, Time.start())
   claim difference.surrounds(move, time) == difference.surrounds(origin, Time.start())
-
-  prove every d: Direction3 {
-    (difference.gap_at(move, time, d) > 0) == (difference.gap_at(origin, Time.start(), d) > 0)
-      and (difference.gap_at(move, time, d) < 0) == (difference.gap_at(origin, Time.start(), d) < 0)
-  } by {
-    prove time.numerator * along(d, move) == 0
-    keeps_sign(time.denominator, difference.bound(d))
-  }
 }
 
 proof fn contact_lasts(contact: Contact<Normal>, difference: Difference) {
@@ -57,38 +49,11 @@ proof fn contact_lasts(contact: Contact<Normal>, difference: Difference) {
   claim is_encounter(if contact is :apart(_) { none } else { whole }, difference, origin)
 
   ratios.one_is_coprime(0)
-  ratios.one_is_coprime(1)
-  if contact is :apart(some(normal)) {
-    prove difference.gap_at(origin, Time.start(), normal.direction()) > 0
-  }
-
-  if contact is :touching(normal) {
-    prove difference.gap_at(origin, Time.start(), normal.direction()) >= 0
-  }
-
-  prove difference.holds(origin, Time.start()) == (contact is not :apart(_))
-  prove difference.surrounds(origin, Time.start()) == (contact is :overlapping)
-  prove every time: Time {
-    if time.is_on_move() {
-      difference.holds(origin, time) == (contact is not :apart(_))
-        and difference.surrounds(origin, time) == (contact is :overlapping)
-    }
-  } by {
-    has_not_moved(difference, origin, time)
-  }
-
-  prove Time.start().is_on_move()
 }
 
 proof fn miss_is_none(difference: Difference, move: Point3, normal: Direction3) {
   require portal.misses(difference, move, normal)
   claim is_encounter(none, difference, move)
-
-  prove every time: Time {
-    if time.is_on_move() { not difference.holds(move, time) }
-  } by {
-    meeting.missed_throughout(difference, move, normal, time)
-  }
 }
 
 proof fn out_of_time_is_none(found: Crossing, difference: Difference, move: Point3) {
@@ -103,8 +68,6 @@ proof fn out_of_time_is_none(found: Crossing, difference: Difference, move: Poin
     if time.is_on_move() { not difference.holds(move, time) }
   } by {
     crossing_is_exact(found, difference, move, time)
-    in_order(time, Time.end(), entry)
-    in_order(exit, Time.start(), time)
   }
 }
 
@@ -131,7 +94,6 @@ proof fn clipped_is_encounter(
   crossing_is_exact(found, difference, move, entry)
   meeting.clipped_is_in_order(first, last, entry, exit)
   ratios.reduced_is_unique(answer.first, answer.last)
-  prove answer.has_sound_times()
   prove every time: Time {
     if time.is_on_move() {
       difference.holds(move, time) == answer.includes(time)
@@ -140,7 +102,6 @@ proof fn clipped_is_encounter(
   } by {
     crossing_is_exact(found, difference, move, time)
     compares_to_clipped(first, last, entry, exit, time)
-    meeting.clipped_is_not_empty(first, last, entry, exit, time)
   }
 
   if answer.overlaps {
@@ -149,10 +110,8 @@ proof fn clipped_is_encounter(
       denominator: first.denominator + last.denominator,
     }
 
-    prove first.is_before(between), between.is_before(last)
     crossing_is_exact(found, difference, move, between)
     compares_to_clipped(first, last, entry, exit, between)
-    prove between.is_on_move() and difference.surrounds(move, between)
   }
 
   if Time.start().is_before(entry) {

@@ -33,7 +33,6 @@ proof fn entry_is_an_exit_backward(wall: Wall, difference: Difference, m: Point3
   claim along(wall.normal.direction(), m) < 0, is_limit(wall, difference, m)
 
   (there, here) = (time_at(wall, back), time_at(wall, m))
-  prove here.numerator == -there.numerator, here.denominator == there.denominator
   prove every d: Direction3 {
     here.numerator * along(d, m) <= here.denominator * difference.bound(d)
   } by {
@@ -50,7 +49,6 @@ proof fn portal_is_held(difference: Difference, m: Point3, a: Point3, b: Point3,
   claim along(normal, m) > 0
   claim difference.holds(m, Time { numerator: along(normal, a), denominator: along(normal, m) })
 
-  lines.balance(normal, m, a, b, c)
   prove every d: Direction3 {
     along(normal, a) * along(d, m) <= along(normal, m) * difference.bound(d)
   } by {
@@ -65,31 +63,14 @@ spec fn nudged(m: Point3, a: Point3, b: Point3, first: Portal) -> Int {
   area(m, a, b, first.c)
 }
 
-proof fn nudged_flips(m: Point3, a: Point3, b: Point3, first: Portal) {
-  claim nudged(m, b, a, first) == -nudged(m, a, b, first)
-
-  lines.turns_flip(m, a, b, first.a)
-  lines.turns_flip(m, a, b, first.b)
-  lines.turns_flip(m, a, b, first.c)
-}
-
 proof fn first_portal_is_around(m: Point3, first: Portal) {
   require is_threaded(m, first.a, first.b, first.c)
   claim nudged(m, first.a, first.b, first) > 0, nudged(m, first.b, first.c, first) > 0
   claim nudged(m, first.c, first.a, first) > 0
-
-  lines.turns_flip(m, first.a, first.b, first.c)
-  lines.turn_flips(m, first.a, first.a)
-  lines.turn_flips(m, first.b, first.b)
-  lines.turn_flips(m, first.c, first.c)
 }
 
 // Any point cuts a triangle into three whose areas add up to its own, so that area isn't zero.
 proof fn around_is_threaded(m: Point3, a: Point3, b: Point3, c: Point3, first: Portal) {
   require nudged(m, a, b, first) > 0, nudged(m, b, c, first) > 0, nudged(m, c, a, first) > 0
   claim is_threaded(m, a, b, c)
-
-  lines.area_splits(m, a, b, c, first.a)
-  lines.area_splits(m, a, b, c, first.b)
-  lines.area_splits(m, a, b, c, first.c)
 }

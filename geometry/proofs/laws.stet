@@ -6,7 +6,6 @@ import ../scene3 { Scene3 }
 import ../terms2 { Direction2 }
 import ../terms3 { Direction3 }
 import ../times { Time }
-import ./meeting { keeps_sign }
 import ./plane
 
 pub proof fn meets_one_point2(scene: Scene2, point: Point2) {
@@ -16,17 +15,10 @@ pub proof fn meets_one_point2(scene: Scene2, point: Point2) {
   claim scene.meets_at(Time.start()) == terms2.encloses(scene.first, point)
   claim scene.overlaps_at(Time.start()) == terms2.surrounds(scene.first, point)
 
-  if scene.is_empty() {
-    prove terms2.is_beyond(scene.first, terms2.zero(), point)
-    return
-  }
+  if scene.is_empty() { return }
 
   prove every d: Direction2 {
     scene.gap_at(Time.start(), d) == terms2.along(d, point) - terms2.extent(scene.first, d)
-  }
-
-  prove every d: Direction2 {
-    (scene.gap_at(Time.start(), d) > 0) == terms2.is_beyond(scene.first, d, point)
   }
 
   plane.surrounded_is_deep(scene.first, point)
@@ -39,24 +31,15 @@ pub proof fn meets_one_point3(scene: Scene3, point: Point3) {
   claim scene.meets_at(Time.start()) == terms3.encloses(scene.first, point)
   claim if terms3.is_flat(scene.first) { not scene.overlaps_at(Time.start()) }
 
-  if scene.is_empty() {
-    prove terms3.is_beyond(scene.first, terms3.zero(), point)
-    return
-  }
+  if scene.is_empty() { return }
 
   prove every d: Direction3 {
     scene.gap_at(Time.start(), d) == terms3.along(d, point) - terms3.extent(scene.first, d)
   }
 
   prove every d: Direction3 {
-    (scene.gap_at(Time.start(), d) > 0) == terms3.is_beyond(scene.first, d, point)
-  }
-
-  prove every d: Direction3 {
     if terms3.is_normal_to(scene.first, d) { not scene.overlaps_at(Time.start()) }
   } by {
-    prove terms3.extent(scene.first, d) == terms3.along(d, scene.first[0])
-    prove terms3.extent(scene.first, terms3.opposite(d)) == -terms3.along(d, scene.first[0])
     prove scene.gap_at(Time.start(), d) + scene.gap_at(Time.start(), terms3.opposite(d)) == 0
   }
 }
@@ -74,9 +57,6 @@ pub proof fn stopping_changes_nothing2(scene: Scene2, time: Time, stop: Point2) 
   prove every d: Direction2 {
     (scene.gap_at(time, d) > 0) == (stopped.gap_at(Time.start(), d) > 0)
       and (scene.gap_at(time, d) < 0) == (stopped.gap_at(Time.start(), d) < 0)
-  } by {
-    prove scene.gap_at(time, d) == time.denominator * stopped.gap_at(Time.start(), d)
-    keeps_sign(time.denominator, stopped.gap_at(Time.start(), d))
   }
 }
 
@@ -94,8 +74,5 @@ pub proof fn stopping_changes_nothing3(scene: Scene3, time: Time, stop: Point3) 
   prove every d: Direction3 {
     (scene.gap_at(time, d) > 0) == (stopped.gap_at(Time.start(), d) > 0)
       and (scene.gap_at(time, d) < 0) == (stopped.gap_at(Time.start(), d) < 0)
-  } by {
-    prove scene.gap_at(time, d) == time.denominator * stopped.gap_at(Time.start(), d)
-    keeps_sign(time.denominator, stopped.gap_at(Time.start(), d))
   }
 }

@@ -34,10 +34,6 @@ pub proof fn turns_reverse(m: Point3, back: Point3, a: Point3, b: Point3, c: Poi
   claim turn(back, a, c) == turn(m, c, a)
 }
 
-pub proof fn area_splits(m: Point3, a: Point3, b: Point3, c: Point3, p: Point3) {
-  claim area(m, a, b, p) + area(m, b, c, p) + area(m, c, a, p) == area(m, a, b, c)
-}
-
 // The direction that's at right angles to the line, and points to the left of an edge.
 pub spec fn leftward(m: Point3, a: Point3, b: Point3) -> Direction3 {
   opaque
@@ -79,9 +75,6 @@ pub proof fn within_triangle(d: Direction3, m: Point3, a: Point3, b: Point3, c: 
   claim along(cross(a, b, c), a) * along(d, m) <= along(cross(a, b, c), m) * most
 
   balance(d, m, a, b, c)
-  mul_monotonic(along(d, a), most, turn(m, b, c))
-  mul_monotonic(along(d, b), most, turn(m, c, a))
-  mul_monotonic(along(d, c), most, turn(m, a, b))
 }
 
 // The line doesn't go through a corner that's ahead of it in some direction.
@@ -109,17 +102,13 @@ pub proof fn is_hemmed_in(d: Direction3, m: Point3, a: Point3, b: Point3, c: Poi
     turn(m, a, b),
     along(d, c),
   )
-  prove along(d, a) == 0, along(d, b) == 0
 
   balance(d, m, a, c, p)
   balance(d, m, b, c, p)
   along_leftward(m, b, a, p)
-  turns_flip(m, a, b, c)
   turn_flips(m, a, p)
   (beyond, width) = (along(leftward(m, b, a), p), turn(m, b, c) + turn(m, c, a))
   prove beyond * along(d, c) + width * along(d, p) == 0
-  none_is_negative(beyond, along(d, c), width, along(d, p), 0, 0)
-  prove along(d, c) == 0
 
   space.level_is_parallel(d, a, b, c)
   space.parallel_are_level_together(d, cross(a, b, c), m, Point3 { x: 0, y: 0, z: 0 })

@@ -20,10 +20,6 @@ proof fn extent_of_mix(points: [Point3], j: Int, u: Direction3, k: Int, v: Direc
 
   prove every point in points {
     along(mix(j, u, k, v), point) <= j * extent(points, u) + k * extent(points, v)
-  } by {
-    along_mix(j, u, k, v, point)
-    mul_monotonic(along(u, point), extent(points, u), j)
-    mul_monotonic(along(v, point), extent(points, v), k)
   }
 }
 
@@ -90,6 +86,4 @@ proof fn cancel(time: Time, j: Int, speed: Int, bound: Int, tilted: Int) {
   require j > 0, time.denominator > 0, tilted <= j * bound
   require time.numerator * (j * speed) <= time.denominator * tilted
   claim time.numerator * speed <= time.denominator * bound
-
-  mul_monotonic(tilted, j * bound, time.denominator)
 }

@@ -406,14 +406,11 @@ proof fn inside_angle(d: Direction2, a: Point2, v: Point2, b: Point2, p: Point2)
   claim along(d, p) < along(d, v)
 
   balance(d, v, a, b, p)
-  area_turns(a, v, b)
   area_turns(a, v, p)
   (from_a, from_b) = (along(d, v) - along(d, a), along(d, v) - along(d, b))
   prove d.x * area(a, v, b) == from_a * (b.y - v.y) + from_b * (v.y - a.y)
   prove d.y * area(a, v, b) == from_a * (v.x - b.x) + from_b * (a.x - v.x)
   prove from_a > 0 or from_b > 0
-  product_sign(area(v, b, p), from_a)
-  product_sign(area(v, p, a), from_b)
 }
 
 proof fn not_deep_beyond_edge(corners: [Point2], edge: Int, point: Point2) {
@@ -423,15 +420,6 @@ proof fn not_deep_beyond_edge(corners: [Point2], edge: Int, point: Point2) {
 
   (start, end) = (corners[edge], corners[following(edge, corners.size)])
   along_outward(start, end, point)
-  prove every at in 0..corners.size {
-    along(outward(start, end), corners[at]) <= along(outward(start, end), start)
-  } by {
-    along_outward(start, end, corners[at])
-    area_turns(start, end, corners[at])
-  }
-
-  prove outward(start, end) != zero()
-  prove terms2.extent(corners, outward(start, end)) <= along(outward(start, end), point)
 }
 
 pub proof fn surrounded_is_deep(corners: [Point2], point: Point2) {

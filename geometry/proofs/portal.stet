@@ -32,8 +32,6 @@ proof fn edge_wall_is_beside(
   claim is_beside(difference, m, wall)
 
   along_leftward(m, b, a, c)
-  turns_flip(m, a, b, c)
-  prove along(leftward(m, b, a), b) <= difference.bound(leftward(m, b, a))
 }
 
 // The first three walls are at a triangle's corners, and the others are beyond its edges.
@@ -59,7 +57,6 @@ proof fn walls_hem_in(difference: Difference, m: Point3, walls: [Wall; 6]) {
   prove every d: Direction3 {
     if d != zero() and along(d, m) == 0 { difference.bound(d) > 0 }
   } by {
-    prove every wall in walls { along(d, wall.point) <= difference.bound(d) }
     if turn(m, b, c) == 0 {
       lines.is_hemmed_in(d, m, b, c, a, walls[4].point)
     } else if turn(m, c, a) == 0 {

@@ -44,10 +44,8 @@ pub proof fn dividing_reduces(factor: Int, partial: Int, a: Int, b: Int, c: Int)
   } by {
     divides_exactly(factor, outer.x * inner.x)
     divides_exactly(factor, outer.x * inner.y)
-    divides_exactly(factor, outer.y)
   }
 
-  prove a == factor * (a / factor) and b == factor * (b / factor) and c == factor * (c / factor)
   prove every inner: Weights {
     every outer: Weights {
       if inner.x * a + inner.y * b == partial and outer.x * partial + outer.y * c == factor {
@@ -64,34 +62,9 @@ proof fn weights_scale(w: Weights, factor: Int, a: Int, b: Int, c: Int, x: Int, 
   require factor > 0, w.x * a + w.y * b + w.z * c == factor
   require a == factor * x, b == factor * y, c == factor * z
   claim are_coprime(x, y, z)
-
-  prove factor * (w.x * x + w.y * y + w.z * z) == factor
-
-  weights_add_to_one(w, x, y, z)
-}
-
-// If two fractions have one value, and the first is reduced, its denominator divides the other's.
-proof fn has_least_denominator(a: Fraction, b: Fraction) {
-  require a.is_reduced(),
-    b.denominator > 0,
-    a.numerator * b.denominator == b.numerator * a.denominator
-  claim a.denominator <= b.denominator
-
-  prove every w: Weights {
-    if w.x * a.numerator + w.y * a.denominator == 1 { a.denominator <= b.denominator }
-  } by {
-    times = w.x * b.numerator + w.y * b.denominator
-    prove b.denominator == a.denominator * times
-    prove times >= 1
-  }
 }
 
 pub proof fn reduced_is_unique(a: Fraction, b: Fraction) {
   require a.is_reduced(), b.is_reduced()
   claim (a == b) == (a.numerator * b.denominator == b.numerator * a.denominator)
-
-  if a.numerator * b.denominator == b.numerator * a.denominator {
-    has_least_denominator(a, b)
-    has_least_denominator(b, a)
-  }
 }

@@ -44,9 +44,6 @@ proof fn extent_scales(points: [Point3], factor: Int, d: Direction3) {
     along(scaled(factor, d), point) <= factor * extent(points, d)
       and (along(d, point) != extent(points, d)
         or along(scaled(factor, d), point) == factor * extent(points, d))
-  } by {
-    along_scales(factor, d, point)
-    mul_monotonic(along(d, point), extent(points, d), factor)
   }
 }
 
@@ -74,8 +71,6 @@ proof fn length_is_ignored(scene: Scene3, time: Time, long: Direction3, short: D
     prove gap(scene.first, scene.second, scene.offset, long)
       == k * gap(scene.first, scene.second, scene.offset, short)
     prove scene.gap_at(time, long) == k * scene.gap_at(time, short)
-    keeps_sign(k, scene.gap_at(time, short))
-    keeps_sign(k, along(short, scene.move))
   }
 }
 
@@ -97,10 +92,6 @@ pub proof fn space_agrees(difference: Difference, move: Point3) {
   prove every d: Direction3 {
     difference.bound(d) == -gap(scene.first, scene.second, scene.offset, d)
   }
-
-  prove every time: Time {
-    every d: Direction3 { scene.gap_at(time, d) == difference.gap_at(move, time, d) }
-  }
 }
 
 // A normal that shows something isn't zero, and shows as much in lowest terms.
@@ -118,7 +109,6 @@ pub proof fn space_keeps_directions(difference: Difference, move: Point3, time: 
       }
     }
   } by {
-    prove difference.bound(normal) == -gap(scene.first, scene.second, scene.offset, normal)
     length_is_ignored(scene, time, normal, short)
   }
 }
@@ -142,8 +132,6 @@ pub spec fn upright(d: Direction3) -> Direction3 { Direction3 { x: d.x, y: d.y, 
 proof fn extent_is_lowered(high: [Point3], low: [Point2], d: Direction3) {
   require are_lifted(high, low), low.size > 0
   claim extent(high, d) == terms2.extent(low, lowered(d))
-
-  prove every at in 0..low.size { along(d, high[at]) == terms2.along(lowered(d), low[at]) }
 }
 
 // The prism's height only takes away from a gap.
@@ -163,8 +151,6 @@ proof fn gap_is_lowered(difference: Difference, scene: Scene2, time: Time, d: Di
   prove gap(difference.first, difference.second, difference.offset, d) == flat
   prove difference.bound(d) == max(d.z, -d.z) - flat
   prove along(d, move) == terms2.along(lowered(d), scene.move)
-  prove if upright(d) == zero() { flat == 0 }
-  keeps_sign(time.denominator, max(d.z, -d.z))
 }
 
 proof fn plane_agrees_at(difference: Difference, scene: Scene2, time: Time) {
@@ -188,7 +174,6 @@ proof fn plane_agrees_at(difference: Difference, scene: Scene2, time: Time) {
   } by {
     level = Direction3 { x: d.x, y: d.y, z: 0 }
     gap_is_lowered(difference, scene, time, level)
-    prove lowered(level) == d
   }
 }
 
@@ -228,9 +213,7 @@ pub proof fn plane_keeps_directions(difference: Difference, scene: Scene2, time:
       }
     }
   } by {
-    gap_is_lowered(difference, scene, time, normal)
     gap_is_lowered(difference, scene, time, upright(normal))
-    gap_is_lowered(difference, scene, time, short)
     length_is_ignored(scene_of(difference, move), time, upright(normal), short)
   }
 }
