@@ -1,5 +1,5 @@
 # convex
-Exact convex hulls of integer points in two or three dimensions, as a Stet package. It uses quickhull with no floats and no tolerances. Points may repeat, line up or share a plane, and a hull may be empty, a point, a segment, a flat polygon or a solid.
+Exact convex hulls of integer points in two or three dimensions, as a Stet package. It uses quickhull with no floats and no tolerances. Points may repeat, line up or share a plane, and a hull may be empty, a point, a segment, a flat polygon or a solid. It also tells whether two hulls collide, and when on a move.
 
 Add it to your project with `stet add PATH/TO/THIS/FOLDER geometry/convex`, and then:
 
@@ -28,10 +28,19 @@ fn main() {
   tent = floor.merge(pole)
   Console.print("{floor.shape()}, then {tent.shape()}")  // polygon, then solid
   if tent.farthest(Point3 { x: 0, y: 0, z: 1 }) is some(corner) { Console.print(corner.tag) }  // top
+
+  // The second hull counts as shifted by an offset, so a moving shape is only built once.
+  if triangle.contact(triangle, Point2 { x: 2, y: 2 }) is :touching(direction) {
+    Console.print("{direction.x}, {direction.y}")  // 1, 1
+  }
+
+  if triangle.sweep(triangle, Point2 { x: 10, y: 0 }, Point2 { x: -20, y: 0 }) is some(hit) {
+    Console.print("{hit.first} to {hit.last}")  // 3/10 to 7/10
+  }
 }
 ```
 
-demo/main.stet is a longer example, with a printer's colours and a game's collision shape.
+demo/main.stet is a longer example, with a printer's colours and a game's ship that hits a wall.
 
 ## Calls
 | Call | What it gives |
@@ -44,12 +53,35 @@ demo/main.stet is a longer example, with a printer's colours and a game's collis
 | `hull.contains(point)` | Whether the point is inside or on the hull. |
 | `hull.farthest(direction)` | The farthest corner, or none if the hull is empty. The direction can have any length. A tie goes to the least corner, by x, then y, then z. |
 | `hull.merge(other)` | The hull of both. A corner of both keeps `hull`'s tag. |
+| `hull.contact(other, offset)` | How the two meet, with `other` shifted by `offset`: `:apart(direction)`, `:touching(direction)` or `:overlapping`. |
+| `hull.sweep(other, offset, move)` | When they meet, as `other` goes from `offset` to `offset + move`: an `Encounter`, or none if they're apart throughout. |
 | `hull.faces` (3D) | Whole convex polygons, so a cube has six. A flat polygon has two, back to back. |
 | `hull.triangles()` (3D) | The faces cut into triangles, for drawing. |
 
 A face's `corners`, like a triangle's, are positions in `hull.corners` that go counterclockwise as seen from outside. Its `plane` has an outward integer `normal`, which isn't of unit length, and an `offset`. Every point `p` of the hull has `normal · p <= offset`. That product needs an i128.
 
 Two hulls are `==` exactly when they have the same shape and tags.
+
+## Collisions
+`contact` and `sweep` take two hulls of the same dimension and of any shape, whose tags may be of different types. They fail with `TooFar.offset` or `TooFar.move` if a coordinate of that argument is beyond ±2,000,000,000 (`max_shift`), even if a hull is empty. If both are, it's `:offset`. Everything else is answered exactly, even where the shifted hull passes `max_coordinate`.
+
+| `contact` gives | When | Along the direction |
+|-|-|-|
+| `:apart(direction)` | They share no point, whole-numbered or not. An empty hull is apart from everything, and then the direction is none. | All of the second is strictly farther than all of the first. |
+| `:touching(direction)` | They share a point, but shifts as tiny as you like could part them. | All of the second is at least as far as all of the first. |
+| `:overlapping` | They'd still share a point after every tiny enough shift. | |
+
+So flat hulls that cross can overlap, but two in one plane in 3D can only touch.
+
+In `sweep`, the second hull travels steadily in a straight line from time 0 to time 1. The move may be zero, and a one-point hull serves as a ray.
+
+| An `Encounter` has | Which is |
+|-|-|
+| `first`, `last` | The first and last times, from 0 to 1 inclusive, at which they share a point. Each is a `Fraction { numerator, denominator }` of i128s in lowest terms, with a positive denominator. It prints as `2/25`. |
+| `overlaps` | Whether they overlap at any time on the move. It's false for a crate that slides along a floor. |
+| `direction` | A direction to bounce off, or none if `first` is 0. It shows that they touch at `first`, and its dot product with the move is negative. |
+
+A direction is a nonzero `Point2` or `Point3` with no common factor, so you can give it to `farthest`. In 3D its coordinates can reach 8 × 10^18, so a dot product with it needs an i128. Where several would do, the same shapes, offset and move always give the same one.
 
 ## Speed
 These times are from bench/main.stet, for a million points on one core. Sorting the same points takes about 60 ms.
@@ -67,6 +99,17 @@ These times are from bench/main.stet, for a million points on one core. Sorting 
 In 3D, building can take quadratic time, and no bound on it is proved. The slowest of several thousand shapes that were tried is a thin ellipse at right angles to a circle, where a million points took 11 s. Building a solid needs about 700 bytes for each corner.
 
 `locate` takes logarithmic time in 2D, and in 3D may look at every face, or at every edge of a flat polygon. `farthest` looks at every corner.
+
+`contact` and `sweep` look at every corner of both hulls, typically a few dozen times. These are the median and the slowest of 200 calls, from bench/collisions.stet. No bound is proved.
+
+| Hulls | Corners each | `contact` | `sweep` |
+|-|-:|-:|-:|
+| 2D, two circles | 50 | 0.018 ms, 0.03 ms | 0.019 ms, 0.03 ms |
+| 3D, two spheres | 50 | 0.016 ms, 0.03 ms | 0.017 ms, 0.05 ms |
+| 2D, two circles | about 5,000 | 2.2 ms, 4.5 ms | 2.6 ms, 5.0 ms |
+| 3D, two spheres | 5,000 | 3.0 ms, 4.6 ms | 2.5 ms, 4.2 ms |
+
+With a million corners each, the slowest call that was seen took 1.2 s.
 
 ## What's proved
 The proofs cover all of 2D and every flat hull in 3D. **They stop short of building a solid:** that its faces wrap your points is only tested.
@@ -91,10 +134,19 @@ In 2D, and in 3D when the points share a plane (so for an empty hull, a point, a
 For a solid:
 - `locate` answers by every face. A point within the limit is outside exactly when it's above some face's plane, and inside exactly when it's below them all. One beyond the limit is outside.
 
-The proofs are about calls that return, so they don't rule out a panic or an endless loop. Those about tags are checked with Int tags. A project that imports the package proves some of this again, which took about half a minute the first time.
+For collisions, between hulls of any shape in 2D or 3D, taking each to be the hull of its `corners`. Two hulls share a point when no line or plane separates them, and overlap when every direction has some of the second strictly short of some of the first (geometry/scene2.stet and scene3.stet).
+- An offset or a move is refused exactly when it's beyond the limit, and the refusal names the right one.
+- `contact` says "apart" exactly when they share no point, and "overlapping" exactly when they overlap.
+- `sweep` gives none exactly when they're apart at every fraction of the move. Otherwise they share a point at just the times from `first` to `last`, those are in lowest terms, and `overlaps` is right.
+- There's a direction exactly when described above. It's nonzero, has no common factor and shows what it says.
+- If `contact` finds that they meet or overlap at some stop along a move, then so does `sweep`.
+- A hull is apart from, touches or overlaps a one-point hull exactly when `locate` says that the point is outside, on or inside it. For a solid, that agreement is only tested, since `locate` goes by the faces.
+
+The proofs are about calls that return, so they don't rule out a panic or an endless loop. Those about tags are checked with Int tags, and those about collisions with none. A project that imports the package proves some of this again, which took about half a minute the first time.
 
 ## What's checked at run time
 - Points that don't share a plane get a solid, with at least four faces and four corners that don't share one. That's checked on every call, and a failure would panic.
+- A collision's direction fits in Ints, and its search always has a next step. Both are checked on every call, and a failure would panic. The comments in geometry/collision.stet and crossing.stet say why they hold.
 - Many indexes inside the algorithms are checked too, so a bad one would panic.
 
 ## What's only tested
@@ -103,5 +155,7 @@ Quickhull for solids isn't proved, and nor is joining its triangles into faces. 
 - The faces are the right ones, sorted, convex, facing outward and closed. That includes a flat polygon's two. The triangles cover them exactly.
 - So `locate` is right for a solid, and no input is farther than `farthest`'s corner.
 - Input order doesn't change a solid or any hull's faces, and merging gives the hull of both sets, tags and all.
+
+That `contact` and `sweep` always finish is only tested too, and so is that reordering or retagging the points changes no answer. tests/ compares them with a brute-force model. test/collisions.stet compares `contact` with `locate` on the hull of all differences of points, tries hulls of 50,000 points, and checks that round hulls usually take under 0.1 ms at 50 corners and 20 ms at 5,000.
 
 test/large.stet checks hulls of 200,000 points, though in 3D it locates only a hundred of each one's inputs, and every input of hulls of 2,000. test/speed.stet checks that pairs of arcs, which are hard for quickhull, take at most twice as long as a sphere. slow/importer.sh, which the gate doesn't run, checks that a project that adds the package can prove it.
