@@ -100,7 +100,7 @@ In 3D, building can take quadratic time, and no bound on it is proved. The slowe
 
 `locate` takes logarithmic time in 2D, and in 3D may look at every face, or at every edge of a flat polygon. `farthest` looks at every corner.
 
-`contact` and `sweep` look at every corner of both hulls, typically a few dozen times. These are the median and the slowest of 200 calls, from bench/collisions.stet. No bound is proved.
+`contact` and `sweep` look at every corner of both hulls, typically a few dozen times. These are the median and the slowest of 200 calls, from an optimized build of bench/collisions.stet. `stet run` is about four times slower. No bound is proved.
 
 | Hulls | Corners each | `contact` | `sweep` |
 |-|-:|-:|-:|
@@ -156,6 +156,6 @@ Quickhull for solids isn't proved, and nor is joining its triangles into faces. 
 - So `locate` is right for a solid, and no input is farther than `farthest`'s corner.
 - Input order doesn't change a solid or any hull's faces, and merging gives the hull of both sets, tags and all.
 
-That `contact` and `sweep` always finish is only tested too, and so is that reordering or retagging the points changes no answer. tests/ compares them with a brute-force model. test/collisions.stet compares `contact` with `locate` on the hull of all differences of points, tries hulls of 50,000 points, and checks that round hulls usually take under 0.1 ms at 50 corners and 20 ms at 5,000.
+That `contact` and `sweep` always finish is only tested too, and so is that reordering or retagging the points changes no answer. tests/ compares them with a brute-force model. test/collisions.stet compares `contact` with `locate` on the hull of all differences of points, and tries hulls of 50,000 points. test/budget.sh checks that round hulls usually take under 0.1 ms at 50 corners and 20 ms at 5,000.
 
 test/large.stet checks hulls of 200,000 points, though in 3D it locates only a hundred of each one's inputs, and every input of hulls of 2,000. test/speed.stet checks that pairs of arcs, which are hard for quickhull, take at most twice as long as a sphere. slow/importer.sh, which the gate doesn't run, checks that a project that adds the package can prove it.

@@ -1,7 +1,7 @@
-// Asks the collision questions of hulls that are too large for the tests' model, and times them.
+// Asks the collision questions of hulls that are too large for the tests' model.
 
 import convex { Hull3, Location, Point3 }
-import ../bench/clouds { Cloud3, Move }
+import ../bench/clouds { Cloud3 }
 
 const zero = Point3 { x: 0, y: 0, z: 0 }
 
@@ -16,8 +16,6 @@ fn main() {
 
   for cloud in Cloud3.all { check_against_itself(convex.hull3(halved(cloud, 50_000))) }
   check_against_itself(convex.hull3(clouds.half_hidden_arc(50_000).map(half)))
-  check_speed(50, 100us)
-  check_speed(5_000, 20ms)
 }
 
 fn verify(holds: Bool, rule: Str) {
@@ -64,32 +62,4 @@ fn check_against_itself(hull: Hull3) {
     verify("{found.first} to {found.last}" == "0/1 to 1/1", "it meets itself from side to side")
     verify(found.overlaps == (hull.shape() == :solid), "only a solid overlaps itself")
   }
-}
-
-fn check_speed(count: Int, limit: Duration) {
-  circle = clouds.points2(:circle, 2 * count)
-  (a, b) = (convex.hull2(circle[..count]), convex.hull2(circle[count..]))
-  check_time(clouds.moves2(50), limit, each => a.contact(b, each.offset) is :overlapping)
-  check_time(clouds.moves2(50), limit, each => a.sweep(b, each.offset, each.move) is not none)
-
-  sphere = clouds.points3(:sphere, 2 * count)
-  (c, d) = (convex.hull3(sphere[..count]), convex.hull3(sphere[count..]))
-  check_time(clouds.moves3(50), limit, each => c.contact(d, each.offset) is :overlapping)
-  check_time(clouds.moves3(50), limit, each => c.sweep(d, each.offset, each.move) is not none)
-}
-
-// The machine may be busy, so each call has three tries, and one in five may still be late.
-fn check_time<P, E>(moves: [Move<P>], limit: Duration, collides: fn(Move<P>) -> Bool fails E)
-    fails E | Broken {
-  var late = 0, hits = 0
-  for move in moves {
-    for tries in 1..=3 {
-      start = Clock.monotonic()
-      if collides(move) { hits += 1 }
-      if Clock.monotonic() - start <= limit { break }
-      if tries == 3 { late += 1 }
-    }
-  }
-
-  verify(hits > 0 and late <= moves.size / 5, "round hulls usually take under {limit}")
 }
