@@ -20,8 +20,3 @@ None.
 - A face's corners start with its least, and faces are sorted by their lists of corners.
 - A face's normal is the cross product at its first three corners, and isn't reduced.
 - In 3D, an empty hull, a point and a segment have no faces and no triangles.
-- Hulls that share a point touch if shifts as tiny as you like could part them, and otherwise overlap. An empty hull is apart from everything.
-- The times of a move are exact fractions in lowest terms, from 0 to 1 inclusive. A move that only slides or grazes isn't an overlap.
-- A direction is nonzero, has no common factor and fits a point's coordinates. The same shapes, offset and move always give the same one.
-- An offset or a move with a coordinate beyond ±2,000,000,000 is refused, even with an empty hull. If both are, the refusal names the offset.
-- For round hulls, either collision question usually takes under 0.1 ms at 50 corners each, and under 20 ms at 5,000 each.
