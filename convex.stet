@@ -17,6 +17,7 @@ import ./geometry/scene3 { Scene3 }
 import ./geometry/surface
 import ./geometry/terms2
 import ./geometry/terms3
+import ./geometry/ticks
 
 // A hull's coordinates go from -max_coordinate to max_coordinate, which is 1,000,000,000.
 pub const max_coordinate = geometry.max_coordinate
@@ -91,6 +92,13 @@ TooFar is Shown {
   fn text(self) -> Text {
     "the {@name} has a coordinate that isn't from {-max_shift} to {max_shift}"
   }
+}
+
+// A count of ticks was below zero.
+pub data NegativeCount {}
+
+NegativeCount is Shown {
+  fn text(self) -> Text { "the count of ticks is negative" }
 }
 
 // A convex hull in the plane: nothing, a point, a segment or a polygon.
@@ -469,4 +477,20 @@ pub fn Hull3.sweep<Tag: Owned + Copy, OtherTag: Owned + Copy>(
   safe_offset = Shift.of(offset) else fail TooFar.offset
   safe_move = Shift.of(move) else fail TooFar.move
   collision.sweep3(@points, other.points, safe_offset, safe_move)
+}
+
+// Returns the first tick, from 0 to the count, by which another hull has met this one, or none if
+// they're apart throughout. At tick k, the other is at the offset plus k times the velocity. If
+// they meet only between two ticks, it returns the later one, so nothing passes through unnoticed.
+pub fn Hull3.first_tick<Tag: Owned + Copy, OtherTag: Owned + Copy>(
+  self,
+  other: Hull3<OtherTag>,
+  offset: Point3,
+  velocity: Point3,
+  count: Int,
+) -> Int? fails TooFar | NegativeCount {
+  safe_offset = Shift.of(offset) else fail TooFar.offset
+  if count < 0 { fail NegativeCount {} }
+  move = ticks.whole_move3(velocity, count) else fail TooFar.move
+  ticks.tick_of(try collision.sweep3(@points, other.points, safe_offset, move), count)
 }

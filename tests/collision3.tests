@@ -1,4 +1,6 @@
-import convex { Contact, Hull3, Location, Point3, Tagged, TooFar, hull3, max_coordinate, max_shift }
+import convex {
+  Contact, Hull3, Location, NegativeCount, Point3, Tagged, TooFar, hull3, max_coordinate, max_shift,
+}
 import random
 import ./scenes { Scene, Spread, describe, minus, xyz }
 
@@ -156,6 +158,77 @@ test "scattered hulls meet on a move as in the model" (seed: Int) {
   for spread in Spread.all {
     for scene in Scene.draw(edit rng, spread).variations() {
       scene.check_sweep(hull3(scene.first).sweep(hull3(scene.second), scene.offset, scene.move))
+    }
+  }
+}
+
+test "whole steps toward grey make a colour printable" {
+  gamut = hull3([zero, xyz(255, 0, 0), xyz(0, 255, 0), xyz(0, 0, 255)])
+  colour = hull3([xyz(200, 200, 200)])
+  expect gamut.first_tick(colour, zero, xyz(-1, -1, -1), 150) == 115
+  expect gamut.first_tick(colour, zero, xyz(-2, -2, -2), 75) == 58
+}
+
+test "a falling crate lands on a tick, and a level one never does" {
+  (floor, crate) = (box(xyz(-50, -50, -10), xyz(50, 50, 0)), box(zero, xyz(2, 2, 2)))
+  expect floor.first_tick(crate, xyz(0, 0, 10), xyz(1, 0, -3), 20) == 4
+  expect floor.first_tick(crate, xyz(0, 0, 10), xyz(1, 0, 0), 20) is none
+}
+
+test "the slowest ray meets the widest solid on an exact tick" {
+  solid = hull3([
+    xyz(far, -far, 1 - far),
+    xyz(2 - far, far, -far),
+    xyz(-far, 4 - far, far),
+    xyz(-far, -far, -far),
+  ])
+
+  point = hull3([xyz(far, far, far)])
+  expect solid.first_tick(point, zero, xyz(-1, -1, -1), 1_999_999_999) == 1_333_333_333
+}
+
+test "a shot that crosses a flat wall between two ticks lands on the later one" {
+  (wall, shot) = (box(xyz(10, -5, -5), xyz(10, 5, 5)), hull3([zero]))
+  expect wall.contact(shot, each(xyz(9, 0, 0), xyz(12, 0, 0))) is :apart(_)
+  expect wall.first_tick(shot, zero, xyz(3, 0, 0), each(4, 100)) == 4
+  expect wall.first_tick(shot, zero, xyz(3, 0, 0), 3) is none
+  expect wall.first_tick(shot, zero, xyz(max_shift, 0, 0), 1) == 1
+}
+
+test "ticks are refused for the offset, then the count, then the move" {
+  hull = each(hull3([]), hull3([zero]))
+  part = each(max_shift + 1, -max_shift - 1, Int.max_value(), Int.min_value())
+  bad = each(xyz(part, 0, 0), xyz(0, part, 0), xyz(0, 0, part))
+  for count in [Int.min_value(), -1, 0, 1] {
+    expect hull.first_tick(hull, bad, bad, count) fails TooFar.offset
+  }
+
+  for count in [Int.min_value(), -1] {
+    expect hull.first_tick(hull, zero, bad, count) fails NegativeCount {}
+  }
+
+  for count in [1, 2, Int.max_value()] {
+    expect hull.first_tick(hull, zero, bad, count) fails TooFar.move
+  }
+}
+
+test "a velocity or a count can be anything if the other is zero" {
+  point = hull3([zero])
+  (velocity, count) = each((xyz(Int.min_value(), 1, Int.max_value()), 0), (zero, Int.max_value()))
+  expect point.first_tick(point, zero, velocity, count) == 0
+  expect point.first_tick(point, xyz(0, 0, 1), velocity, count) is none
+  expect point.first_tick(hull3([]), zero, velocity, count) is none
+  expect hull3([]).first_tick(point, zero, velocity, count) is none
+}
+
+expect "{NegativeCount {}}" == "the count of ticks is negative"
+
+test "scattered hulls meet on the same tick as in the model" (seed: Int) {
+  var rng = random.new(seed)
+  for scene in Scene.draw(edit rng, Spread.all[rng.below(Spread.all.size)]).variations() {
+    (first, second) = (hull3(scene.first), hull3(scene.second))
+    for pace in scene.paces() {
+      scene.check_tick(pace, first.first_tick(second, scene.offset, pace.velocity, pace.count))
     }
   }
 }

@@ -182,6 +182,48 @@ pub fn Scene.check_sweep(self, encounter: Encounter<Point3>?) {
   }
 }
 
+pub data Pace { velocity: Point3, count: Int }
+
+fn Pace.after(self, ticks: Int) -> Point3 {
+  xyz(@velocity.x * ticks, @velocity.y * ticks, @velocity.z * ticks)
+}
+
+// Ways to make about the same move in ticks. The last one goes on as far as the limit allows.
+pub fn Scene.paces(self) -> List<Pace> {
+  longest = max(max(@move.x.abs(), @move.y.abs()), @move.z.abs())
+  var paces: List<Pace> = [Pace { velocity: @move, count: 0 }]
+  for count in [1, 2, 3, 7, 1_000_003, max(longest, 1)] {
+    paces.push(Pace { velocity: xyz(@move.x / count, @move.y / count, @move.z / count), count })
+  }
+
+  if longest > 0 {
+    paces.push(Pace { velocity: @move, count: 2_000_000_000 / longest })
+  }
+
+  paces
+}
+
+// Whether they meet at any time up to a tick. The pace stands in for the scene's own move.
+fn Scene.has_met_by(self, pace: Pace, tick: Int) -> Bool {
+  tick >= 0 and Scene { ..self, move: pace.after(tick) }.meeting_times() is not none
+}
+
+pub fn Scene.check_tick(self, pace: Pace, answer: Int?) {
+  expect (answer is not none) == @has_met_by(pace, pace.count)
+  if answer is some(tick) {
+    expect tick <= pace.count and @has_met_by(pace, tick) and not @has_met_by(pace, tick - 1)
+  }
+
+  // If they share a point at some tick, then asking about each in turn finds the same one.
+  directions = @directions()
+  for tick in 0..=min(pace.count, 7) {
+    if directions.all(direction => @gap(direction) + dot(direction, pace.after(tick)) <= 0) {
+      expect answer == tick
+      break
+    }
+  }
+}
+
 pub fn describe<Point>(encounter: Encounter<Point>?) -> Text {
   found = encounter else return "none"
   "{found.first} to {found.last}, {if found.overlaps { "overlapping" } else { "only touching" }}"

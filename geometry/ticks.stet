@@ -1,0 +1,21 @@
+// A move that's made in a whole number of equal ticks.
+
+import ./collision { Encounter }
+import ./difference { Shift }
+import ./points { Point3 }
+
+// The velocity times the count, or none if a coordinate of that is beyond the limit.
+pub fn whole_move3(velocity: Point3, count: Int) -> Shift? {
+  Shift.of(Point3 {
+    x: try velocity.x.checked_mul(count),
+    y: try velocity.y.checked_mul(count),
+    z: try velocity.z.checked_mul(count),
+  })
+}
+
+// The first tick that isn't before an encounter begins. It may be over by then, but it still
+// counts, or a fast hull could pass through a thin one unnoticed.
+pub fn tick_of<Point>(encounter: Encounter<Point>, count: Int) -> Int {
+  first = encounter.first
+  Int(i128(count).mul_div(first.numerator, first.denominator, :ceiling) else never)
+}
