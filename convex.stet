@@ -254,6 +254,22 @@ pub fn Hull2.sweep<Tag: Owned + Copy, OtherTag: Owned + Copy>(
   collision.sweep2(@points, other.points, safe_offset, safe_move)
 }
 
+// Returns the first tick, from 0 to the count, by which another hull has met this one, or none if
+// they're apart throughout. At tick k, the other is at the offset plus k times the velocity. If
+// they meet only between two ticks, it returns the later one, so nothing passes through unnoticed.
+pub fn Hull2.first_tick<Tag: Owned + Copy, OtherTag: Owned + Copy>(
+  self,
+  other: Hull2<OtherTag>,
+  offset: Point2,
+  velocity: Point2,
+  count: Int,
+) -> Int? fails TooFar | NegativeCount {
+  safe_offset = Shift2.of(offset) else fail TooFar.offset
+  if count < 0 { fail NegativeCount {} }
+  move = ticks.whole_move2(velocity, count) else fail TooFar.move
+  ticks.tick_of(try collision.sweep2(@points, other.points, safe_offset, move), count)
+}
+
 // A convex hull in space: nothing, a point, a segment, a flat polygon or a solid.
 pub type Hull3<Tag: Owned + Copy = ()> {
   // They're in ascending order, by x, then y, then z.

@@ -1,10 +1,14 @@
 // A move that's made in a whole number of equal ticks.
 
-import ./collision { Encounter }
+import ./collision { Encounter, Shift2 }
 import ./difference { Shift }
-import ./points { Point3 }
+import ./points { Point2, Point3 }
 
 // The velocity times the count, or none if a coordinate of that is beyond the limit.
+pub fn whole_move2(velocity: Point2, count: Int) -> Shift2? {
+  Shift2.of(Point2 { x: try velocity.x.checked_mul(count), y: try velocity.y.checked_mul(count) })
+}
+
 pub fn whole_move3(velocity: Point3, count: Int) -> Shift? {
   Shift.of(Point3 {
     x: try velocity.x.checked_mul(count),

@@ -1,5 +1,6 @@
 import convex {
-  Contact, Encounter, Hull2, Location, Point2, Point3, Tagged, hull2, max_coordinate, max_shift,
+  Contact, Encounter, Hull2, Location, NegativeCount, Point2, Point3, Tagged, TooFar, hull2,
+  max_coordinate, max_shift,
 }
 import random
 import ./scenes { Scene, Spread, describe, minus, xyz }
@@ -140,5 +141,63 @@ test "scattered hulls meet on a move as in the model" (seed: Int) {
   var rng = random.new(seed)
   for spread in Spread.all {
     for scene in Scene.draw_2d(edit rng, spread).variations() { scene.check_sweep(sweep_in(scene)) }
+  }
+}
+
+test "a square reaches itself on a tick, if the count goes that far" {
+  square = box(zero, xy(4, 4))
+  expect square.first_tick(square, xy(10, 0), xy(-2, 0), each(10, 3)) == 3
+  expect square.first_tick(square, xy(10, 0), xy(-2, 0), 2) is none
+  expect square.first_tick(square, xy(10, 0), xy(-4, 0), 10) == 2
+  expect square.first_tick(square, xy(10, 0), xy(1, 0), 10) is none
+}
+
+test "hulls that start together meet on tick 0, and still ones can wait for any count" {
+  square = box(zero, xy(4, 4))
+  expect square.first_tick(square, xy(4, 0), xy(1, 0), each(0, 5)) == 0
+  expect square.first_tick(square, xy(3, 3), zero, 9_000_000_000_000_000_000) == 0
+  expect square.first_tick(square, xy(5, 0), zero, 9_000_000_000_000_000_000) is none
+}
+
+test "the longest move can be made a unit at a time" {
+  (square, point, start) = (box(zero, xy(4, 4)), hull2([zero]), xy(2_000_000_000, 0))
+  expect square.first_tick(point, start, xy(-1, 0), 2_000_000_000) == 1_999_999_996
+  expect square.first_tick(point, start, xy(-1, 0), 2_000_000_001) fails TooFar.move
+}
+
+test "an empty hull meets nothing on any tick, but its arguments are still checked" {
+  (square, empty, huge) = (box(zero, xy(4, 4)), hull2([]), 9_000_000_000_000_000_000)
+  expect square.first_tick(empty, zero, xy(1, 0), 5) is none
+  expect empty.first_tick(square, zero, xy(1, 0), 5) is none
+  expect square.first_tick(empty, zero, xy(1, 0), -1) fails NegativeCount {}
+  expect square.first_tick(empty, xy(2_000_000_001, 0), xy(1, 0), -1) fails TooFar.offset
+  expect square.first_tick(empty, zero, xy(huge, 0), 0) is none
+  expect square.first_tick(empty, zero, xy(huge, 0), -1) fails NegativeCount {}
+  expect square.first_tick(empty, zero, xy(huge, 0), huge) fails TooFar.move
+}
+
+test "a move that would wrap around to zero is refused" {
+  velocity = each(xy(1 << 32, 0), xy(0, -(1 << 32)))
+  expect hull2([zero]).first_tick(hull2([zero]), zero, velocity, 1 << 32) fails TooFar.move
+}
+
+test "a shot that jumps a square or clips its corner between two ticks lands on the later one" {
+  (square, shot) = (box(zero, xy(4, 4)), hull2([zero]))
+  expect square.contact(shot, each(xy(-1, 2), xy(9, 2), xy(3, 5), xy(5, 3))) is :apart(_)
+  expect square.first_tick(shot, xy(-11, 2), xy(10, 0), 5) == 2
+  expect square.first_tick(shot, xy(3, 5), xy(2, -2), 5) == 1
+  expect square.first_tick(shot, xy(4, 5), xy(2, -2), 5) is none
+}
+
+test "scattered hulls meet on the same tick as in the model" (seed: Int) {
+  var rng = random.new(seed)
+  for spread in Spread.all {
+    for scene in Scene.draw_2d(edit rng, spread).variations() {
+      (first, second) = (hull2(scene.first.map(down)), hull2(scene.second.map(down)))
+      for pace in scene.paces() {
+        tick = first.first_tick(second, down(scene.offset), down(pace.velocity), pace.count)
+        scene.check_tick(pace, tick)
+      }
+    }
   }
 }

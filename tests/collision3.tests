@@ -225,10 +225,12 @@ expect "{NegativeCount {}}" == "the count of ticks is negative"
 
 test "scattered hulls meet on the same tick as in the model" (seed: Int) {
   var rng = random.new(seed)
-  for scene in Scene.draw(edit rng, Spread.all[rng.below(Spread.all.size)]).variations() {
-    (first, second) = (hull3(scene.first), hull3(scene.second))
-    for pace in scene.paces() {
-      scene.check_tick(pace, first.first_tick(second, scene.offset, pace.velocity, pace.count))
+  for spread in Spread.all {
+    for scene in Scene.draw(edit rng, spread).variations() {
+      (first, second) = (hull3(scene.first), hull3(scene.second))
+      for pace in scene.paces() {
+        scene.check_tick(pace, first.first_tick(second, scene.offset, pace.velocity, pace.count))
+      }
     }
   }
 }
