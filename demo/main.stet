@@ -34,6 +34,11 @@ fn show_gamut() {
     Console.print("It comes into reach {found.first} of the way to gray.")
   }
 
+  (start, step) = (Point3 { x: 0, y: 0, z: 0 }, Point3 { x: -6, y: 1, z: 7 })
+  if gamut.first_tick(convex.hull3([pumpkin]), start, step, 15) is some(steps) {
+    Console.print("That takes {steps} whole steps of ({step.x}, {step.y}, {step.z}).")
+  }
+
   wider = gamut.merge(convex.tagged_hull3([swatch("orange", 255, 120, 0)]))
   Console.print("With an orange ink, pumpkin is {wider.locate(pumpkin)} it.")
 
@@ -94,5 +99,13 @@ fn show_collisions(ship: Hull2) {
   if wall.sweep(ship, Point2 { x: 0, y: 0 }, Point2 { x: 100, y: 10 }) is some(hit) {
     Console.print("At full speed, it's in the wall from time {hit.first} to {hit.last}.")
     if hit.direction is some(away) { Console.print("It bounces off along ({away.x}, {away.y}).") }
+  }
+
+  // At the higher speed, it jumps the wall between two ticks, and that's a hit too.
+  for speed in [3, 100] {
+    velocity = Point2 { x: speed, y: 0 }
+    if wall.first_tick(ship, Point2 { x: 0, y: 0 }, velocity, 60) is some(tick) {
+      Console.print("At {speed} pixels a tick, it hits on tick {tick}.")
+    }
   }
 }

@@ -8,6 +8,7 @@ test "an orange ink brings pumpkin into reach, and the ship is wrapped and hits 
     The gamut is a solid with 6 faces: cyan, black, magenta, paper, yellow.
     Pumpkin is outside it.
     It comes into reach 11641/58502 of the way to gray.
+    That takes 4 whole steps of (-6, 1, 7).
     With an orange ink, pumpkin is inside it.
     The reddest swatch is orange.
 
@@ -23,6 +24,8 @@ test "an orange ink brings pumpkin into reach, and the ship is wrapped and hits 
     At x = 9, the ship overlaps the wall.
     At full speed, it's in the wall from time 2/25 to 9/50.
     It bounces off along (-1, 0).
+    At 3 pixels a tick, it hits on tick 3.
+    At 100 pixels a tick, it hits on tick 1.
 
     """
 }
