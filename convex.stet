@@ -264,10 +264,30 @@ pub fn Hull2.first_tick<Tag: Owned + Copy, OtherTag: Owned + Copy>(
   velocity: Point2,
   count: Int,
 ) -> Int? fails TooFar | NegativeCount {
+  spec scene = Scene2 {
+    first: points_of(@corners),
+    second: points_of(other.corners),
+    offset,
+    move: velocity,
+  }
+
+  claim if not scene2.is_shift(offset) {
+    fails TooFar.offset
+  } else if count < 0 {
+    fails NegativeCount {}
+  } else if not scene2.is_move(velocity, count) {
+    fails TooFar.move
+  } else {
+    succeeds and scene.has_first_tick(count, result)
+  }
+
   safe_offset = Shift2.of(offset) else fail TooFar.offset
   if count < 0 { fail NegativeCount {} }
   move = ticks.whole_move2(velocity, count) else fail TooFar.move
-  ticks.tick_of(try collision.sweep2(@points, other.points, safe_offset, move), count)
+  encounter = collision.sweep2(@points, other.points, safe_offset, move)
+  tick = encounter.map(found => ticks.tick_of(found, count))
+  proof ticks.tick_is_first2(scene, count, move, encounter, tick)
+  tick
 }
 
 // A convex hull in space: nothing, a point, a segment, a flat polygon or a solid.
@@ -505,8 +525,28 @@ pub fn Hull3.first_tick<Tag: Owned + Copy, OtherTag: Owned + Copy>(
   velocity: Point3,
   count: Int,
 ) -> Int? fails TooFar | NegativeCount {
+  spec scene = Scene3 {
+    first: points_of(@corners),
+    second: points_of(other.corners),
+    offset,
+    move: velocity,
+  }
+
+  claim if not scene3.is_shift(offset) {
+    fails TooFar.offset
+  } else if count < 0 {
+    fails NegativeCount {}
+  } else if not scene3.is_move(velocity, count) {
+    fails TooFar.move
+  } else {
+    succeeds and scene.has_first_tick(count, result)
+  }
+
   safe_offset = Shift.of(offset) else fail TooFar.offset
   if count < 0 { fail NegativeCount {} }
   move = ticks.whole_move3(velocity, count) else fail TooFar.move
-  ticks.tick_of(try collision.sweep3(@points, other.points, safe_offset, move), count)
+  encounter = collision.sweep3(@points, other.points, safe_offset, move)
+  tick = encounter.map(found => ticks.tick_of(found, count))
+  proof ticks.tick_is_first3(scene, count, move, encounter, tick)
+  tick
 }

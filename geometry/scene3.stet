@@ -11,6 +11,13 @@ pub spec fn is_shift(point: Point3) -> Bool {
   every part in [point.x, point.y, point.z] { -2_000_000_000 <= part <= 2_000_000_000 }
 }
 
+// Whether the move that a velocity makes in this many ticks is within the limit.
+pub spec fn is_move(velocity: Point3, count: Int) -> Bool {
+  every part in [velocity.x, velocity.y, velocity.z] {
+    -2_000_000_000 <= part * count <= 2_000_000_000
+  }
+}
+
 // The corners of two hulls, and where the second one starts and goes.
 pub spec data Scene3 { first: List<Point3>, second: List<Point3>, offset: Point3, move: Point3 }
 
@@ -65,5 +72,21 @@ pub spec fn Scene3.has_encounter(self, encounter: Encounter<Point3>?) -> Bool {
       is_reduced(direction)
         and @gap_at(found.first.time(), direction_of(direction)) >= 0
         and along(direction_of(direction), @move) < 0
+    }
+}
+
+// Whether they share a point at any time up to this tick, even between two ticks.
+pub spec fn Scene3.has_met_by(self, tick: Int) -> Bool {
+  any time: Time { time.is_by(tick) and @meets_at(time) }
+}
+
+// It's the first tick by which they've met. If they share a point on any tick, they do on that one.
+pub spec fn Scene3.has_first_tick(self, count: Int, answer: Int?) -> Bool {
+  tick = answer else return not @has_met_by(count)
+  0 <= tick <= count
+    and @has_met_by(tick)
+    and not @has_met_by(tick - 1)
+    and every other in 0..=count {
+      if @meets_at(Time.at(other)) { tick <= other and @meets_at(Time.at(tick)) }
     }
 }

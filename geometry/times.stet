@@ -18,3 +18,11 @@ pub spec fn Time.equals(self, other: Time) -> Bool {
 
 // Whether it's from 0 to 1, with a positive denominator.
 pub spec fn Time.is_on_move(self) -> Bool { @denominator > 0 and 0 <= @numerator <= @denominator }
+
+// A time can also be counted in ticks, and then a scene's move is what's made in each.
+pub spec fn Time.at(tick: Int) -> Time { Time { numerator: tick, denominator: 1 } }
+
+// Whether it's from 0 to this tick, with a positive denominator.
+pub spec fn Time.is_by(self, tick: Int) -> Bool {
+  @denominator > 0 and 0 <= @numerator <= tick * @denominator
+}
