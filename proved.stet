@@ -218,6 +218,93 @@ pub proof fn no_stop_is_skipped3(
   laws.stopping_changes_nothing3(scene, time, stop)
 }
 
+// If a game would see a collision by asking on some tick, then it's given that tick or an earlier
+// one. So the hulls are apart on every tick before the one that it's given.
+pub proof fn no_tick_is_skipped2(
+  a: Hull2,
+  b: Hull2,
+  offset: Point2,
+  velocity: Point2,
+  count: Int,
+  tick: Int,
+  stop: Point2,
+) {
+  require 0 <= tick <= count
+  require stop.x == offset.x + tick * velocity.x, stop.y == offset.y + tick * velocity.y
+  claim if a.contact(b, stop) returns contact
+      and a.first_tick(b, offset, velocity, count) returns answer {
+    contact is :apart(_) or (answer is some(given) and given <= tick)
+  }
+
+  scene = Scene2 {
+    first: points_of(a.corners),
+    second: points_of(b.corners),
+    offset,
+    move: velocity,
+  }
+
+  laws.stopping_changes_nothing2(scene, Time.at(tick), stop)
+}
+
+pub proof fn no_tick_is_skipped3(
+  a: Hull3,
+  b: Hull3,
+  offset: Point3,
+  velocity: Point3,
+  count: Int,
+  tick: Int,
+  stop: Point3,
+) {
+  require 0 <= tick <= count
+  require stop.x == offset.x + tick * velocity.x,
+    stop.y == offset.y + tick * velocity.y,
+    stop.z == offset.z + tick * velocity.z
+  claim if a.contact(b, stop) returns contact
+      and a.first_tick(b, offset, velocity, count) returns answer {
+    contact is :apart(_) or (answer is some(given) and given <= tick)
+  }
+
+  scene = Scene3 {
+    first: points_of(a.corners),
+    second: points_of(b.corners),
+    offset,
+    move: velocity,
+  }
+
+  laws.stopping_changes_nothing3(scene, Time.at(tick), stop)
+}
+
+// Cutting a move into ticks hides no collision, however few they are, and makes none up.
+pub proof fn ticks_see_what_sweep_does2(
+  a: Hull2,
+  b: Hull2,
+  offset: Point2,
+  velocity: Point2,
+  count: Int,
+  move: Point2,
+) {
+  require move.x == velocity.x * count, move.y == velocity.y * count
+  claim if a.sweep(b, offset, move) returns encounter
+      and a.first_tick(b, offset, velocity, count) returns answer {
+    (answer is none) == (encounter is none)
+  }
+}
+
+pub proof fn ticks_see_what_sweep_does3(
+  a: Hull3,
+  b: Hull3,
+  offset: Point3,
+  velocity: Point3,
+  count: Int,
+  move: Point3,
+) {
+  require move.x == velocity.x * count, move.y == velocity.y * count, move.z == velocity.z * count
+  claim if a.sweep(b, offset, move) returns encounter
+      and a.first_tick(b, offset, velocity, count) returns answer {
+    (answer is none) == (encounter is none)
+  }
+}
+
 // A generic function is proved only for the types that the package gives it, and "a corner keeps
 // its own tag" says nothing when every tag is (). These calls have it proved for real tags too.
 
