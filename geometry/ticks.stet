@@ -5,7 +5,6 @@ part proofs/ticks
 import ./collision { Encounter, Shift2 }
 import ./difference { Shift }
 import ./points { Point2, Point3 }
-import ./proofs/meeting { keeps_sign }
 import ./scene2 { Scene2 }
 import ./scene3 { Scene3 }
 import ./terms2 { Direction2 }

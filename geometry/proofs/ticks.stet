@@ -38,11 +38,8 @@ proof fn meets_alike2(scene: Scene2, count: Int, move: Point2, time: Time, fract
   prove every d: Direction2 {
     (scene.gap_at(time, d) > 0) == (whole.gap_at(fraction, d) > 0)
   } by {
-    prove terms2.along(d, move) == count * terms2.along(d, scene.move)
     prove fraction.denominator * scene.gap_at(time, d)
       == time.denominator * whole.gap_at(fraction, d)
-    keeps_sign(fraction.denominator, scene.gap_at(time, d))
-    keeps_sign(time.denominator, whole.gap_at(fraction, d))
   }
 }
 
@@ -81,13 +78,11 @@ pub proof fn tick_is_first2(
       if time.is_by(tick - 1) { not scene.meets_at(time) }
     } by {
       compares_to_tick(first, tick, count, time)
-      meets_alike2(scene, count, move, time, on_move(time, count))
     }
 
-    prove every other in 0..tick { not scene.meets_at(Time.at(other)) } by {
-      prove Time.at(other).is_by(tick - 1)
-    }
+    prove every other in 0..tick { not scene.meets_at(Time.at(other)) }
 
+    // They meet for one unbroken stretch, so if it lasts until any tick, it includes this one.
     prove every other in tick..=count {
       if scene.meets_at(Time.at(other)) { scene.meets_at(Time.at(tick)) }
     } by {
@@ -111,11 +106,8 @@ proof fn meets_alike3(scene: Scene3, count: Int, move: Point3, time: Time, fract
   prove every d: Direction3 {
     (scene.gap_at(time, d) > 0) == (whole.gap_at(fraction, d) > 0)
   } by {
-    prove terms3.along(d, move) == count * terms3.along(d, scene.move)
     prove fraction.denominator * scene.gap_at(time, d)
       == time.denominator * whole.gap_at(fraction, d)
-    keeps_sign(fraction.denominator, scene.gap_at(time, d))
-    keeps_sign(time.denominator, whole.gap_at(fraction, d))
   }
 }
 
@@ -157,13 +149,11 @@ pub proof fn tick_is_first3(
       if time.is_by(tick - 1) { not scene.meets_at(time) }
     } by {
       compares_to_tick(first, tick, count, time)
-      meets_alike3(scene, count, move, time, on_move(time, count))
     }
 
-    prove every other in 0..tick { not scene.meets_at(Time.at(other)) } by {
-      prove Time.at(other).is_by(tick - 1)
-    }
+    prove every other in 0..tick { not scene.meets_at(Time.at(other)) }
 
+    // They meet for one unbroken stretch, so if it lasts until any tick, it includes this one.
     prove every other in tick..=count {
       if scene.meets_at(Time.at(other)) { scene.meets_at(Time.at(tick)) }
     } by {
