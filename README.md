@@ -1,5 +1,5 @@
 # convex
-Exact convex hulls of integer points in two or three dimensions, as a Stet package. It uses quickhull with no floats and no tolerances. Points may repeat, line up or share a plane, and a hull may be empty, a point, a segment, a flat polygon or a solid. It also tells whether two hulls collide, and when on a move.
+Exact convex hulls of integer points in two or three dimensions, as a Stet package. It uses quickhull with no floats and no tolerances. Points may repeat, line up or share a plane, and a hull may be empty, a point, a segment, a flat polygon or a solid. It also tells whether two hulls collide, and when on a move or on which tick.
 
 Add it to your project with `stet add PATH/TO/THIS/FOLDER geometry/convex`, and then:
 
@@ -37,6 +37,11 @@ fn main() {
   if triangle.sweep(triangle, Point2 { x: 10, y: 0 }, Point2 { x: -20, y: 0 }) is some(hit) {
     Console.print("{hit.first} to {hit.last}")  // 3/10 to 7/10
   }
+
+  velocity = Point2 { x: -2, y: 0 }
+  if triangle.first_tick(triangle, Point2 { x: 10, y: 0 }, velocity, 10) is some(tick) {
+    Console.print("{tick}")  // 3
+  }
 }
 ```
 
@@ -55,6 +60,7 @@ demo/main.stet is a longer example, with a printer's colours and a game's ship t
 | `hull.merge(other)` | The hull of both. A corner of both keeps `hull`'s tag. |
 | `hull.contact(other, offset)` | How the two meet, with `other` shifted by `offset`: `:apart(direction)`, `:touching(direction)` or `:overlapping`. |
 | `hull.sweep(other, offset, move)` | When they meet, as `other` goes from `offset` to `offset + move`: an `Encounter`, or none if they're apart throughout. |
+| `hull.first_tick(other, offset, velocity, count)` | The first tick, from 0 to `count`, by which they've met, as `other` goes from `offset` by `velocity` each tick. It's none if they're apart throughout. |
 | `hull.faces` (3D) | Whole convex polygons, so a cube has six. A flat polygon has two, back to back. |
 | `hull.triangles()` (3D) | The faces cut into triangles, for drawing. |
 
@@ -83,6 +89,16 @@ In `sweep`, the second hull travels steadily in a straight line from time 0 to t
 
 A direction is a nonzero `Point2` or `Point3` with no common factor, so you can give it to `farthest`. In 3D its coordinates can reach 8 × 10^18, so a dot product with it needs an i128. Where several would do, the same shapes, offset and move always give the same one.
 
+### Ticks
+`first_tick` takes two hulls and an offset in the same way. The second hull moves steadily in a straight line, so at tick k it's at `offset` plus k times `velocity`. The answer is the first tick, from 0 to `count` inclusive, at which they share a point. Touching counts. It's none if they never meet on the way, as with an empty hull.
+
+**Nothing passes through between two ticks.** If the hulls meet only between two ticks, as when a fast shot crosses a thin wall or clips a corner, the answer is the later of the two, though they're apart again by then. If you need them to share a point on the tick itself, as a printer does for its colour, ask `contact` at that tick's offset. If it says they're apart, or refuses that offset as too far, they share a point on no tick up to `count`.
+
+It fails with the first of these that applies, even if a hull is empty. The velocity and the count may be zero, and have no other limit.
+1. `TooFar.offset`, if a coordinate of the offset is beyond ±2,000,000,000.
+2. `NegativeCount`, if the count is negative.
+3. `TooFar.move`, if a coordinate of the velocity times the count is beyond ±2,000,000,000.
+
 ## Speed
 These times are from bench/main.stet, for a million points on one core. Sorting the same points takes about 60 ms.
 
@@ -110,6 +126,8 @@ In 3D, building can take quadratic time, and no bound on it is proved. The slowe
 | 3D, two spheres | 5,000 | 3.0 ms, 4.6 ms | 2.5 ms, 4.2 ms |
 
 With a million corners each, the slowest call that was seen took 1.2 s.
+
+`first_tick` is one `sweep` and a division, so it takes about as long, whatever the count.
 
 ## What's proved
 The proofs cover all of 2D and every flat hull in 3D. **They stop short of building a solid:** that its faces wrap your points is only tested.
@@ -140,6 +158,8 @@ For collisions, between hulls of any shape in 2D or 3D, taking each to be the hu
 - `sweep` gives none exactly when they're apart at every fraction of the move. Otherwise they share a point at just the times from `first` to `last`, those are in lowest terms, and `overlaps` is right.
 - There's a direction exactly when described above. It's nonzero, has no common factor and shows what it says.
 - If `contact` finds that they meet or overlap at some stop along a move, then so does `sweep`.
+- `first_tick` refuses exactly as listed above. It gives none exactly when they're apart at every moment up to the count, which is when `sweep` gives none for the whole move. Otherwise it gives the first tick by which they've met, so they're apart at every earlier tick. If they share a point on any tick up to the count, they do on the one that's given.
+- If `contact` finds that they meet on some tick up to the count, `first_tick` gives that tick or an earlier one.
 - A hull is apart from, touches or overlaps a one-point hull exactly when `locate` says that the point is outside, on or inside it. For a solid, that agreement is only tested, since `locate` goes by the faces.
 
 The proofs are about calls that return, so they don't rule out a panic or an endless loop. Those about tags are checked with Int tags, and those about collisions with none. A project that imports the package proves some of this again, which took about half a minute the first time.
@@ -156,6 +176,6 @@ Quickhull for solids isn't proved, and nor is joining its triangles into faces. 
 - So `locate` is right for a solid, and no input is farther than `farthest`'s corner.
 - Input order doesn't change a solid or any hull's faces, and merging gives the hull of both sets, tags and all.
 
-That `contact` and `sweep` always finish is only tested too, and so is that reordering or retagging the points changes no answer. tests/ compares them with a brute-force model. test/collisions.stet compares `contact` with `locate` on the hull of all differences of points, and tries hulls of 50,000 points. test/budget.sh checks that round hulls usually take under 0.1 ms at 50 corners and 20 ms at 5,000.
+That `contact`, `sweep` and `first_tick` always finish is only tested too, and so is that reordering or retagging the points changes no answer. tests/ compares them with a brute-force model. test/collisions.stet compares `contact` with `locate` on the hull of all differences of points, and tries hulls of 50,000 points. test/budget.sh checks that round hulls usually take under 0.1 ms at 50 corners and 20 ms at 5,000, and that `first_tick` with a count of 2,000,000,000 takes at most twice as long as `sweep`.
 
 test/large.stet checks hulls of 200,000 points, though in 3D it locates only a hundred of each one's inputs, and every input of hulls of 2,000. test/speed.stet checks that pairs of arcs, which are hard for quickhull, take at most twice as long as a sphere. slow/importer.sh, which the gate doesn't run, checks that a project that adds the package can prove it.
