@@ -90,7 +90,7 @@ In `sweep`, the second hull travels steadily in a straight line from time 0 to t
 A direction is a nonzero `Point2` or `Point3` with no common factor, so you can give it to `farthest`. In 3D its coordinates can reach 8 × 10^18, so a dot product with it needs an i128. Where several would do, the same shapes, offset and move always give the same one.
 
 ### Ticks
-`first_tick` takes two hulls and an offset in the same way. The second hull moves steadily in a straight line, so at tick k it's at `offset` plus k times `velocity`. The answer is the first tick, from 0 to `count` inclusive, at which they share a point. Touching counts. It's none if they never meet on the way, as with an empty hull.
+`first_tick` takes two hulls and an offset in the same way. The second hull moves steadily in a straight line, so at tick k it's at `offset` plus k times `velocity`. The answer is the first tick, from 0 to `count` inclusive, by which they've met, on that tick or on the way to it. Touching counts. It's none if they never meet on the way, as with an empty hull.
 
 **Nothing passes through between two ticks.** If the hulls meet only between two ticks, as when a fast shot crosses a thin wall or clips a corner, the answer is the later of the two, though they're apart again by then. If you need them to share a point on the tick itself, as a printer does for its colour, ask `contact` at that tick's offset. If it says they're apart, or refuses that offset as too far, they share a point on no tick up to `count`.
 
@@ -130,7 +130,9 @@ With a million corners each, the slowest call that was seen took 1.2 s.
 `first_tick` is one `sweep` and a division, so it takes about as long, whatever the count.
 
 ## What's proved
-The proofs cover all of 2D and every flat hull in 3D. **They stop short of building a solid:** that its faces wrap your points is only tested.
+The proofs cover the answers in 2D, the corners and queries of flat hulls in 3D, and collisions. **They stop short of building a solid:** that it has the right corners, and that its faces wrap your points, is only tested. So is the way that any face points, even a flat polygon's.
+
+They're about calls that return, so they don't rule out a panic or an endless loop, and they say nothing about speed.
 
 "The hull" here is the mathematical one. A point is in it when no line or plane separates it from the corners, and a point can't be dropped when some direction has it strictly farther than all the others (geometry/terms2.stet and terms3.stet).
 
@@ -142,27 +144,28 @@ For every hull:
 - `shape` says "solid" exactly when the corners don't share a plane, and otherwise goes by how many there are.
 - In 3D, each face has at least three corners, and its plane is the one through its first three. `triangles` is exactly each face in turn, cut into a fan from its first corner.
 
-In 2D, and in 3D when the points share a plane (so for an empty hull, a point, a segment or a flat polygon):
+In 2D, and in 3D when the points share a plane (in a merge, the points of both hulls together):
 - Every input is inside or on its hull.
 - The corners are exactly the distinct points that can't be dropped, in the order given above. A repeated point keeps its first tag, and in a merge the first hull's.
 - `locate` and `contains` are exact, for any point at all.
 - No input is farther than `farthest`'s corner.
-- Input order doesn't change the corners' points, and merging gives the same ones as building from both sets. In 3D, that's when both sets together share a plane.
+- Input order doesn't change the corners' points, and merging gives the same ones as building from both sets.
 
 For a solid:
-- `locate` answers by every face. A point within the limit is outside exactly when it's above some face's plane, and inside exactly when it's below them all. One beyond the limit is outside.
+- `locate` agrees with the faces, so it's right if they are. A point within the limit is outside exactly when it's above some face's plane, and inside exactly when it's below them all. One beyond the limit is outside.
 
-For collisions, between hulls of any shape in 2D or 3D, taking each to be the hull of its `corners`. Two hulls share a point when no line or plane separates them, and overlap when every direction has some of the second strictly short of some of the first (geometry/scene2.stet and scene3.stet).
+Collisions are proved for hulls of any shape, taking each to be the hull of its `corners`. Two hulls share a point when no line or plane passes between them without touching either. They overlap when none has them on opposite sides, even if it may touch them (geometry/scene2.stet and scene3.stet).
 - An offset or a move is refused exactly when it's beyond the limit, and the refusal names the right one.
 - `contact` says "apart" exactly when they share no point, and "overlapping" exactly when they overlap.
 - `sweep` gives none exactly when they're apart at every fraction of the move. Otherwise they share a point at just the times from `first` to `last`, those are in lowest terms, and `overlaps` is right.
 - There's a direction exactly when described above. It's nonzero, has no common factor and shows what it says.
 - If `contact` finds that they meet or overlap at some stop along a move, then so does `sweep`.
-- `first_tick` refuses exactly as listed above. It gives none exactly when they're apart at every moment up to the count, which is when `sweep` gives none for the whole move. Otherwise it gives the first tick by which they've met, so they're apart at every earlier tick. If they share a point on any tick up to the count, they do on the one that's given.
+- `first_tick` refuses exactly as listed above. It gives none exactly when they never meet up to the count, even between ticks, which is when `sweep` gives none for the whole move.
+- Otherwise it gives the first tick by which they've met, so they're apart at every earlier tick. They may be apart on that tick too, but only if they share a point on no tick up to the count.
 - If `contact` finds that they meet on some tick up to the count, `first_tick` gives that tick or an earlier one.
 - A hull is apart from, touches or overlaps a one-point hull exactly when `locate` says that the point is outside, on or inside it. For a solid, that agreement is only tested, since `locate` goes by the faces.
 
-The proofs are about calls that return, so they don't rule out a panic or an endless loop. Those about tags are checked with Int tags, and those about collisions with none. A project that imports the package proves some of this again, which took about half a minute the first time.
+The proofs about tags are checked with Int tags, and those about collisions with untagged hulls. A project that imports the package proves some of this again, which takes about a minute the first time.
 
 ## What's checked at run time
 - Points that don't share a plane get a solid, with at least four faces and four corners that don't share one. That's checked on every call, and a failure would panic.
