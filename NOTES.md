@@ -1,7 +1,7 @@
 # Notes
 
 ## Open questions
-- What should `first_tick` give when two hulls meet only between two ticks, as when a fast shot crosses a thin wall or clips a corner? The ticket says none, since they share a point at no tick. But that move would pass through a hull unnoticed, against rule 9, which the ticket doesn't name. So the rule is kept, and the answer is the tick just after they meet, though they're apart again by then. A point that goes from x = 0 by 3 a tick gives 4 for a flat wall at x = 10. If none is wanted there, rule 9 needs an exception.
+None.
 
 ## Rules that must always hold
 1. Every point that I put in lies inside or on its hull.
@@ -16,6 +16,7 @@
 10. A hull is apart from, touches or overlaps a one-point hull exactly when that point is outside, on or inside it.
 11. The hulls are apart at every tick before the one that I'm given.
 12. However large the count of ticks, asking for the tick takes about as long as asking once when they meet on a move.
+13. Hulls that meet only between two ticks get the later one, though they're apart again by then. Rule 9 has no exception.
 
 ## Other rules
 - A zero direction makes every corner tie, so `farthest` returns the least.

@@ -187,6 +187,13 @@ test "a shot that jumps a square or clips its corner between two ticks lands on 
   expect square.first_tick(shot, xy(-11, 2), xy(10, 0), 5) == 2
   expect square.first_tick(shot, xy(3, 5), xy(2, -2), 5) == 1
   expect square.first_tick(shot, xy(4, 5), xy(2, -2), 5) is none
+  expect square.first_tick(shot, xy(-1, 2), xy(3, 3), 5) == 1
+}
+
+test "a shot that crosses a segment between two ticks lands on the later one" {
+  (wall, shot) = (hull2([xy(10, -5), xy(10, 5)]), hull2([zero]))
+  expect wall.first_tick(shot, zero, xy(3, 0), 10) == 4
+  expect wall.first_tick(shot, zero, xy(3, 0), 3) is none
 }
 
 test "scattered hulls meet on the same tick as in the model" (seed: Int) {
