@@ -1,13 +1,11 @@
 // Checks that hard shapes take little longer than a sphere, where every point is a corner.
 
-import convex { Point3 }
 import random
 import ../bench/clouds { Arc }
+import ../bench/pace { Pace }
+import ../bench/probes
 
 const count = 100_000
-
-// A shape may take this many times as long as a sphere of as many points.
-const allowance = 2
 
 // Few pairs of arcs are hard, so draws start from these, as well as from nothing. In the first, one
 // corner hides a long fan of faces. In the others, many corners in a row each do.
@@ -26,19 +24,18 @@ const hard_pairs = [
   ),
 ]
 
-data TooSlow { shape: Text, limit: Duration }
-
 fn main() {
-  var pace = Pace { sphere: clouds.points3(:sphere, count) }
+  var timer = Pace {}
   var rng = random.new(1)
   for _ in 0..10 {
     for (level, upright) in hard_pairs {
-      pace.check_arcs(nudged(level, edit rng), nudged(upright, edit rng))
+      check_arcs(edit timer, nudged(level, edit rng), nudged(upright, edit rng))
     }
   }
 
-  for _ in 0..30 { pace.check_arcs(any_arc(edit rng), any_arc(edit rng)) }
-  pace.check("a half-hidden arc", clouds.half_hidden_arc(count))
+  for _ in 0..30 { check_arcs(edit timer, any_arc(edit rng), any_arc(edit rng)) }
+  timer.check("a half-hidden arc", clouds.half_hidden_arc(count))
+  timer.check("a ring and a slowing path", probes.ring_and_path(30_000))
 }
 
 fn nudged(arc: Arc, edit rng: random.Rng) -> Arc {
@@ -58,25 +55,6 @@ fn any_arc(edit rng: random.Rng) -> Arc {
   }
 }
 
-type Pace { sphere: List<Point3>, sphere_time: Duration = 0s }
-
-fn Pace.check_arcs(edit self, level: Arc, upright: Arc) {
-  @check("{level} with {upright}", clouds.two_arcs(level, upright, count))
-}
-
-// The machine may have been busy, so a shape that seems slow is timed again, beside the sphere.
-fn Pace.check(edit self, shape: Str, points: [Point3]) {
-  for _ in 0..3 {
-    if time_to_wrap(points) <= @sphere_time * allowance { return }
-    @sphere_time = time_to_wrap(@sphere)
-  }
-
-  fail TooSlow { shape, limit: @sphere_time * allowance }
-}
-
-fn time_to_wrap(points: [Point3]) -> Duration {
-  start = Clock.monotonic()
-  hull = convex.hull3(points)
-  if hull.corners.is_empty() { panic("this only keeps the hull from being optimized away") }
-  Clock.monotonic() - start
+fn check_arcs(edit timer: Pace, level: Arc, upright: Arc) {
+  timer.check("{level} with {upright}", clouds.two_arcs(level, upright, count))
 }

@@ -1,5 +1,6 @@
 import convex { Hull3, OutOfRange, Point3, Tagged, hull3, max_coordinate, tagged_hull3 }
 import random
+import ../bench/probes
 import ./model3 as model
 
 const far = max_coordinate
@@ -183,6 +184,14 @@ test "every point of two interlocked arcs is a corner, and keeps its first tag" 
   expect hull.corners == numbered(arcs).sorted_by(item => item.point)
   expect arcs.all(point => hull.locate(point) == :on)
   expect hull.faces.map(face => face.corners).is_sorted()
+}
+
+test "the corner where a slowing path stops keeps the first of its many tags" {
+  points = probes.ring_and_path(30_000)
+  (stop, down) = (xyz(750_000_000, 0, -499_999_998), xyz(0, 0, -1))
+  expect points.count(point => point == stop) == 289
+  expect tagged_hull3(numbered(points)).farthest(down) == Tagged { point: stop, tag: 59_711 }
+  expect tagged_hull3(numbered(points.reversed())).farthest(down) == Tagged { point: stop, tag: 0 }
 }
 
 test "input order never changes the shape" (seed: Int) {

@@ -1,0 +1,49 @@
+// Fails unless rings and slowing paths of up to a million points are wrapped rightly and in time.
+
+import convex { Hull3, Point3, Tagged, hull3 }
+import random
+import ./pace { Pace }
+import ./probes
+
+data Broken { rule: Text }
+
+fn main() {
+  var timer = Pace {}
+  check_merged(edit timer, 500_000)
+  check_rearranged(edit timer, 507_000)
+  check_repeated(edit timer, 30_000)
+}
+
+fn check_merged(edit timer: Pace, n: Int) {
+  points = probes.ring_and_path(n)
+  timer.check("a ring and a path", points)
+  verify(hull3(points) == hull3(points[..n]).merge(hull3(points[n..])), "the two merge into it")
+}
+
+fn check_rearranged(edit timer: Pace, n: Int) {
+  points = probes.ring_and_path(n)
+  distinct = Set.of(points).keys()
+  var shuffled = copy points, rng = random.new(1)
+  rng.shuffle(edit shuffled)
+
+  timer.check("as given", points)
+  timer.check("shuffled", shuffled)
+  timer.check("without repeats", distinct)
+  hull = hull3(points)
+  verify(hull3(shuffled) == hull and hull3(distinct) == hull, "order and repeats change nothing")
+}
+
+fn check_repeated(edit timer: Pace, n: Int) {
+  points = probes.ring_and_path(n)
+  repeated = List.filled_by(10 * points.size, at => points[at % points.size])
+  timer.check("ten times over", repeated)
+  verify(numbered_hull(repeated) == numbered_hull(points), "each corner keeps its first tag")
+}
+
+fn numbered_hull(points: [Point3]) -> Hull3<Int> {
+  convex.tagged_hull3(List.filled_by(points.size, at => Tagged { point: points[at], tag: at }))
+}
+
+fn verify(holds: Bool, rule: Str) {
+  if not holds { fail Broken { rule } }
+}
