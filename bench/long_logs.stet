@@ -3,7 +3,7 @@
 import convex { Hull3, Point3, Tagged, hull3 }
 import random
 import ./pace { Pace }
-import ./probes
+import ./probes { Probe }
 
 data Broken { rule: Text }
 
@@ -12,16 +12,17 @@ fn main() {
   check_merged(edit timer, 500_000)
   check_rearranged(edit timer, 507_000)
   check_repeated(edit timer, 30_000)
+  timer.check_probes(1_000_000, draws: 40)
 }
 
 fn check_merged(edit timer: Pace, n: Int) {
-  points = probes.ring_and_path(n)
+  points = Probe {}.ring_and_path(n)
   timer.check("a ring and a path", points)
   verify(hull3(points) == hull3(points[..n]).merge(hull3(points[n..])), "the two merge into it")
 }
 
 fn check_rearranged(edit timer: Pace, n: Int) {
-  points = probes.ring_and_path(n)
+  points = Probe {}.ring_and_path(n)
   distinct = Set.of(points).keys()
   var shuffled = copy points, rng = random.new(1)
   rng.shuffle(edit shuffled)
@@ -34,7 +35,7 @@ fn check_rearranged(edit timer: Pace, n: Int) {
 }
 
 fn check_repeated(edit timer: Pace, n: Int) {
-  points = probes.ring_and_path(n)
+  points = Probe {}.ring_and_path(n)
   repeated = List.filled_by(10 * points.size, at => points[at % points.size])
   timer.check("ten times over", repeated)
   verify(numbered_hull(repeated) == numbered_hull(points), "each corner keeps its first tag")

@@ -1,7 +1,9 @@
 // Times hard shapes against a sphere, where every point is a corner.
 
 import convex { Point3 }
+import random
 import ./clouds
+import ./probes { Probe }
 
 // A shape may take this many times as long as a sphere of as many points.
 const allowance = 2
@@ -19,6 +21,19 @@ pub fn Pace.check(edit self, shape: Str, points: [Point3]) {
     if time <= sphere_time * allowance { return }
     if tries == 3 { fail TooSlow { shape, time, limit: sphere_time * allowance } }
     sphere_time = time_to_wrap(clouds.points3(:sphere, points.size))
+  }
+}
+
+// Draws rings and slowing paths, each of this many points. Some are repeated whole, or shuffled.
+pub fn Pace.check_probes(edit self, count: Int, draws: Int) {
+  var rng = random.new(count)
+  for _ in 0..draws {
+    probe = Probe.draw(edit rng)
+    copies = [1, 1, 2, 10][rng.below(4)]
+    once = probe.ring_and_path(count / copies / 2)
+    var points = List.filled_by(count, at => once[at % once.size])
+    if rng.below(2) == 0 { rng.shuffle(edit points) }
+    @check("{count} points in {copies} of {probe}", points)
   }
 }
 

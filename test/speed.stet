@@ -3,7 +3,7 @@
 import random
 import ../bench/clouds { Arc }
 import ../bench/pace { Pace }
-import ../bench/probes
+import ../bench/probes { Probe }
 
 const count = 100_000
 
@@ -35,7 +35,9 @@ fn main() {
 
   for _ in 0..30 { check_arcs(edit timer, any_arc(edit rng), any_arc(edit rng)) }
   timer.check("a half-hidden arc", clouds.half_hidden_arc(count))
-  timer.check("a ring and a slowing path", probes.ring_and_path(30_000))
+  timer.check("a ring and a slowing path", Probe {}.ring_and_path(30_000))
+  timer.check_probes(20_000, draws: 100)
+  timer.check_probes(count, draws: 30)
 }
 
 fn nudged(arc: Arc, edit rng: random.Rng) -> Arc {

@@ -1,6 +1,6 @@
 import convex { Hull3, OutOfRange, Point3, Tagged, hull3, max_coordinate, tagged_hull3 }
 import random
-import ../bench/probes
+import ../bench/probes { Probe }
 import ./model3 as model
 
 const far = max_coordinate
@@ -187,11 +187,20 @@ test "every point of two interlocked arcs is a corner, and keeps its first tag" 
 }
 
 test "the corner where a slowing path stops keeps the first of its many tags" {
-  points = probes.ring_and_path(30_000)
+  points = Probe {}.ring_and_path(30_000)
   (stop, down) = (xyz(750_000_000, 0, -499_999_998), xyz(0, 0, -1))
   expect points.count(point => point == stop) == 289
   expect tagged_hull3(numbered(points)).farthest(down) == Tagged { point: stop, tag: 59_711 }
   expect tagged_hull3(numbered(points.reversed())).farthest(down) == Tagged { point: stop, tag: 0 }
+}
+
+test "a ring and any slowing path are closed in by just the corners that they need" (seed: Int) {
+  var rng = random.new(seed)
+  points = Probe.draw(edit rng).ring_and_path(rng.between(40, 120))
+  hull = tagged_hull3(numbered(points + points))
+  check_faces(hull, points)
+  expect meets_in_corners(hull)
+  expect hull.corners.all(corner => points.find(corner.point) == corner.tag)
 }
 
 test "input order never changes the shape" (seed: Int) {
