@@ -4,7 +4,9 @@
 // The result is a closed surface of triangles, none of them of zero area. Several may lie in one
 // plane, and a vertex may have ended up in the middle of a face or an edge of the hull.
 
+import arrays
 import random
+import ./cone { Cone }
 import ./points { Plane, Safe3, find_farthest, reach3 }
 
 // A point, and its position in the input.
@@ -58,7 +60,7 @@ pub fn wrap(points: [Safe3], seed: [Int; 4]) -> Mesh {
   }
 
   for (vertices, neighbors) in tetrahedron { _ = builder.add_triangle(vertices, neighbors) }
-  for index, point in points { builder.assign(Site { point, index }) }
+  for index, point in points { builder.assign(Site { point, index }, none) }
   builder.queue_fresh()
 
   // Taking the triangles in any regular order can add a curve's points one after another, and then
@@ -100,8 +102,9 @@ fn Builder.raise(edit self, triangle: Int) {
   @add_cone(apex)
 
   // A point that was above a removed triangle is now either above a fresh one or within the hull.
+  searchable = if @is_worth_searching() { some(@fresh_cone(apex.point)) } else { none }
   while @orphans.pop() is some(sites) {
-    for site in sites { @assign(site) }
+    for site in sites { @assign(site, searchable) }
   }
 
   @queue_fresh()
@@ -171,11 +174,26 @@ fn Builder.add_triangle(edit self, vertices: [Int; 3], neighbors: [Int; 3]) -> I
   place
 }
 
-// This many fresh triangles are quicker to try in turn than to search.
-const few_triangles = 16
+// With this many fresh triangles, or this many points to give them, it's quicker to try each pair.
+const few = 16
+
+fn Builder.is_worth_searching(self) -> Bool {
+  @fresh.size > few and @orphans.sum(sites => sites.size) > few
+}
+
+fn Builder.fresh_cone(self, apex: Safe3) -> Cone {
+  starts = @fresh.map(triangle => @vertices[@triangles[triangle].vertices[0]].point)
+  seed = arrays.map([0, 1, 2, 3], vertex => @vertices[vertex].point)
+  built = Cone(apex, starts + [starts[0]], seed)
+  if built.planes != @fresh.map(triangle => @triangles[triangle].plane) {
+    panic("the fresh triangles are listed in order around the apex")
+  }
+
+  built
+}
 
 // Gives a point to a fresh triangle that it's above, or else drops it.
-fn Builder.assign(edit self, site: Site) {
+fn Builder.assign(edit self, site: Site, searchable: Cone?) {
   proved require are_sites_of([site], @points)
 
   // However many triangles are fresh, a point that's above one of them is kept.
@@ -183,13 +201,9 @@ fn Builder.assign(edit self, site: Site) {
     @triangles.get(triangle) is some(owner) and owner.outside.has(site)
   }) or every triangle in @fresh { not @triangles[triangle].plane.is_below(site.point) }
 
-  // The search is only a shortcut, so a point is never dropped on its word.
-  if @fresh.size > few_triangles {
-    edit facing = @triangles[@fresh[@find_facing(site.point)]]
-    if facing.plane.is_below(site.point) {
-      facing.outside.push(site)
-      return
-    }
+  if searchable is some(fresh) {
+    if fresh.find_below(site.point) is some(at) { @triangles[@fresh[at]].outside.push(site) }
+    return
   }
 
   for triangle in @fresh {
@@ -198,21 +212,6 @@ fn Builder.assign(edit self, site: Site) {
       return
     }
   }
-}
-
-// Searches the fresh cone for the triangle that faces a point. The plane through the point and the
-// cone's first edge cuts the cone again in that triangle. If the point is outside the cone, it's
-// above that one, unless it's in the plane of the first.
-fn Builder.find_facing(self, point: Safe3) -> Int {
-  require not @fresh.is_empty()
-  claim 0 <= result < @fresh.size
-
-  [start, _, tip] = @triangles[@fresh[0]].vertices
-  cut = Plane.through(@vertices[start].point, point, @vertices[tip].point)
-  @fresh[..@fresh.size - 1].partition_point(triangle => {
-    end = @triangles[triangle].vertices[1]
-    cut.is_below(@vertices[end].point)
-  })
 }
 
 fn Builder.queue_fresh(edit self) {

@@ -37,7 +37,6 @@ test "the mesh is closed, and no point is above any of its triangles" (seed: Int
   }
 }
 
-// A wrong answer would only cost time, so no other test here would notice it.
 test "the search of a cone finds a triangle that a point is above, if there's one" (seed: Int) {
   var rng = random.new(seed)
   points = List.filled_by(rng.between(3, 40), i => xyz(i, i * i, 0)) + [xyz(1, 2, -1)]
@@ -52,12 +51,14 @@ test "the search of a cone finds a triangle that a point is above, if there's on
   builder.add_cone(Site { point: apex, index: points.size })
 
   planes = builder.fresh.map(triangle => builder.triangles[triangle].plane)
+  searchable = builder.fresh_cone(apex)
   for _ in 0..200 {
     near = rng.choice(points + [apex]) else never
     point =
       xyz(near.x + rng.between(-2, 2), near.y + rng.between(-2, 2), near.z + rng.between(-2, 2))
-    if planes[0].holds(point) { continue }
-    expect planes[builder.find_facing(point)].is_below(point)
-      == planes.any(plane => plane.is_below(point))
+    match searchable.find_below(point) {
+      some(found) => expect planes[found].is_below(point)
+      none => expect not planes.any(plane => plane.is_below(point))
+    }
   }
 }

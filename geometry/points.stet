@@ -100,6 +100,12 @@ internal fn Plane.is_below(self, point: Safe3) -> Bool {
   reach3(@normal, point) > @offset
 }
 
+internal fn Plane.is_above(self, point: Safe3) -> Bool {
+  claim result == (along(direction_of(@normal), point) < @offset)
+
+  reach3(@normal, point) < @offset
+}
+
 internal fn Plane.holds(self, point: Safe3) -> Bool {
   claim result == (along(direction_of(@normal), point) == @offset)
 

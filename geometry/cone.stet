@@ -1,0 +1,67 @@
+// A cone of triangles about one tip. In logarithmic time, it finds a triangle that a point is
+// above, or tells that there's none.
+//
+// Think of a line from the tip through the inside of the cone, as the axis of a wheel. Its spokes
+// are the planes from there to each edge. Compared with the axis, a point is highest above the
+// triangle whose spokes it's between, and gets steadily lower toward the far side of the wheel.
+
+import ./points { Plane, Safe3, reach3 }
+
+// Triangle i goes from rim[i] to rim[i + 1] to the tip, so a closed rim ends where it starts.
+pub type Cone {
+  tip: Safe3,
+  rim: List<Safe3>,
+  pub readonly planes: List<Plane>,
+  sectors: List<Sector>,
+}
+
+// A convex run of triangles, whose spokes are within half a turn and so can be searched in order.
+// Its axis goes through the hub, which is strictly below them all.
+data Sector { first: Int, last: Int, hub: Safe3 }
+
+// The hubs are the corners of any tetrahedron within the cone. They only affect the speed, and so
+// does the cone's being convex, since a sector ends wherever it couldn't be searched any farther.
+pub fn Cone.new(tip: Safe3, take rim: List<Safe3>, hubs: [Safe3; 4]) -> Cone {
+  planes = List.filled_by(rim.size - 1, at => Plane.through(rim[at], rim[at + 1], tip))
+  var sectors = List<Sector>(), first = 0
+  while first < planes.size {
+    hub = hubs.min_by(each => reach3(planes[first].normal, each)) else never
+    opening = Plane.through(hub, rim[first], tip)
+    var last = first
+    while last + 1 < planes.size
+        and planes[last].is_above(hub)
+        and planes[last + 1].is_above(hub)
+        and opening.is_above(rim[last + 1])
+        and not planes[last].is_below(rim[last + 2]) {
+      last += 1
+    }
+
+    sectors.push(Sector { first, last, hub })
+    first = last + 1
+  }
+
+  Cone { tip, rim, planes, sectors }
+}
+
+// Returns the position of a triangle that's below the point, if there is one.
+pub fn Cone.find_below(self, point: Safe3) -> Int? {
+  for sector in @sectors {
+    facing = @find_facing(sector, point)
+    if @planes[facing].is_below(point) { return facing }
+  }
+
+  none
+}
+
+// If the point is above any of the sector's triangles, it's above this one.
+fn Cone.find_facing(self, sector: Sector, point: Safe3) -> Int {
+  Sector { first, last, hub } = sector
+  spoke = Plane.through(hub, point, @tip)
+
+  // A point in the other half of the wheel is highest above one of the ends.
+  if spoke.is_above(@rim[first]) {
+    return if @planes[first].is_below(point) { first } else { last }
+  }
+
+  first + (last - first).partition_point(step => spoke.is_below(@rim[first + step + 1]))
+}

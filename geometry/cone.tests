@@ -1,0 +1,43 @@
+import random
+import ./points { Point3, max_coordinate }
+
+fn xyz(x: Int, y: Int, z: Int) -> Safe3 { Point3 { x, y, z } }
+
+fn near_origin(edit rng: random.Rng, limit: Int) -> Safe3 {
+  xyz(rng.between(-limit, limit), rng.between(-limit, limit), rng.between(-limit, limit))
+}
+
+fn check_search(cone: Cone, point: Safe3) {
+  match cone.find_below(point) {
+    some(found) => expect cone.planes[found].is_below(point)
+    none => expect not cone.planes.any(plane => plane.is_below(point))
+  }
+}
+
+test "the search is right even for a tangled rim, and hubs that are anywhere" (seed: Int) {
+  var rng = random.new(seed)
+  for limit in [1, 3, max_coordinate] {
+    [tip, a, b, c, d] = List.filled_by(5, _ => near_origin(edit rng, limit)) else never
+    rim = List.filled_by(rng.between(1, 8), _ => near_origin(edit rng, limit))
+    cone = Cone(tip, rim, [a, b, c, d])
+    for _ in 0..50 { check_search(cone, near_origin(edit rng, limit)) }
+  }
+}
+
+// Each sector is searched separately, so having many would only show as lost time.
+test "a pyramid has few sectors, though its triangles share planes and every hub is on them" {
+  side = List.filled_by(20, step => step - 10)
+  var rim = side.map(i => xyz(i, -10, 0))
+    + side.map(i => xyz(10, i, 0))
+    + side.map(i => xyz(-i, 10, 0))
+    + side.map(i => xyz(-10, -i, 0))
+  tip = xyz(0, 0, 5)
+  hubs = [rim[0], rim[20], rim[50], tip]
+  rim.rotate_left(each(0..80))
+
+  cone = Cone(tip, rim + [rim[0]], hubs)
+  expect cone.sectors.size <= 5
+  for x in -12..=12 {
+    for y in -12..=12 { check_search(cone, xyz(x, y, 0)) }
+  }
+}
