@@ -5,7 +5,10 @@
 // are the planes from there to each edge. Compared with the axis, a point is highest above the
 // triangle whose spokes it's between, and gets steadily lower toward the far side of the wheel.
 
-import ./points { Plane, Safe3, reach3 }
+part proofs/cone
+
+import ./points { Plane, Point3, Safe3, reach3 }
+import ./terms3 { Direction3, volume }
 
 // Triangle i goes from rim[i] to rim[i + 1] to the tip, so a closed rim ends where it starts.
 pub type Cone {
@@ -14,6 +17,9 @@ pub type Cone {
   pub readonly planes: List<Plane>,
   sectors: List<Sector>,
 }
+  claim are_planes_of(@planes, @tip, @rim)
+  claim every sector in @sectors { sector.fits(@tip, @rim) }
+  claim cover(@sectors, @planes.size)
 
 // A convex run of triangles, whose spokes are within half a turn and so can be searched in order.
 // Its axis goes through the hub, which is strictly below them all.
@@ -25,6 +31,9 @@ pub fn Cone.new(tip: Safe3, take rim: List<Safe3>, hubs: [Safe3; 4]) -> Cone {
   planes = List.filled_by(rim.size - 1, at => Plane.through(rim[at], rim[at + 1], tip))
   var sectors = List<Sector>(), first = 0
   while first < planes.size {
+    invariant 0 <= first <= planes.size, cover(sectors, first)
+    invariant every sector in sectors { sector.fits(tip, rim) }
+
     hub = hubs.min_by(each => reach3(planes[first].normal, each)) else never
     opening = Plane.through(hub, rim[first], tip)
     var last = first
@@ -33,6 +42,8 @@ pub fn Cone.new(tip: Safe3, take rim: List<Safe3>, hubs: [Safe3; 4]) -> Cone {
         and planes[last + 1].is_above(hub)
         and opening.is_above(rim[last + 1])
         and not planes[last].is_below(rim[last + 2]) {
+      invariant Sector { first, last, hub }.fits(tip, rim)
+
       last += 1
     }
 
@@ -45,7 +56,14 @@ pub fn Cone.new(tip: Safe3, take rim: List<Safe3>, hubs: [Safe3; 4]) -> Cone {
 
 // Returns the position of a triangle that's below the point, if there is one.
 pub fn Cone.find_below(self, point: Safe3) -> Int? {
-  for sector in @sectors {
+  claim if result is some(found) { 0 <= found < @planes.size and @planes[found].is_below(point) }
+  claim if result is none {
+    every plane in @planes { not plane.is_below(point) }
+  }
+
+  for done, sector in @sectors {
+    invariant every seen in @sectors[..done] { is_within(@tip, @rim, seen.first, seen.last, point) }
+
     facing = @find_facing(sector, point)
     if @planes[facing].is_below(point) { return facing }
   }
@@ -55,13 +73,25 @@ pub fn Cone.find_below(self, point: Safe3) -> Int? {
 
 // If the point is above any of the sector's triangles, it's above this one.
 fn Cone.find_facing(self, sector: Sector, point: Safe3) -> Int {
+  proved require sector.fits(@tip, @rim)
+  claim sector.first <= result <= sector.last
+  claim @planes[result].is_below(point) or is_within(@tip, @rim, sector.first, sector.last, point)
+
   Sector { first, last, hub } = sector
   spoke = Plane.through(hub, point, @tip)
+  prove every vertex in @rim {
+    turn(@tip, hub, vertex, point) == volume(hub, point, @tip, vertex)
+  } by {
+    turn_flips(@tip, hub, vertex, point)
+  }
 
   // A point in the other half of the wheel is highest above one of the ends.
   if spoke.is_above(@rim[first]) {
+    proof ends_decide(sector, @tip, @rim, point, first)
     return if @planes[first].is_below(point) { first } else { last }
   }
 
-  first + (last - first).partition_point(step => spoke.is_below(@rim[first + step + 1]))
+  facing = first + (last - first).partition_point(step => spoke.is_below(@rim[first + step + 1]))
+  proof facing_decides(sector, @tip, @rim, point, facing)
+  facing
 }

@@ -104,7 +104,13 @@ fn Builder.raise(edit self, triangle: Int) {
   // A point that was above a removed triangle is now either above a fresh one or within the hull.
   searchable = if @is_worth_searching() { some(@fresh_cone(apex.point)) } else { none }
   while @orphans.pop() is some(sites) {
-    for site in sites { @assign(site, searchable) }
+    invariant if searchable is some(fresh) { @has_fresh(fresh.planes) }
+
+    for site in sites {
+      invariant if searchable is some(fresh) { @has_fresh(fresh.planes) }
+
+      @assign(site, searchable)
+    }
   }
 
   @queue_fresh()
@@ -181,7 +187,16 @@ fn Builder.is_worth_searching(self) -> Bool {
   @fresh.size > few and @orphans.sum(sites => sites.size) > few
 }
 
+// Whether these are the planes of the fresh triangles, in order.
+spec fn Builder.has_fresh(self, planes: [Plane]) -> Bool {
+  planes.size == @fresh.size and every at, triangle in @fresh {
+    0 <= triangle < @triangles.size and @triangles[triangle].plane == planes[at]
+  }
+}
+
 fn Builder.fresh_cone(self, apex: Safe3) -> Cone {
+  claim @has_fresh(result.planes)
+
   starts = @fresh.map(triangle => @vertices[@triangles[triangle].vertices[0]].point)
   seed = arrays.map([0, 1, 2, 3], vertex => @vertices[vertex].point)
   built = Cone(apex, starts + [starts[0]], seed)
@@ -195,6 +210,8 @@ fn Builder.fresh_cone(self, apex: Safe3) -> Cone {
 // Gives a point to a fresh triangle that it's above, or else drops it.
 fn Builder.assign(edit self, site: Site, searchable: Cone?) {
   proved require are_sites_of([site], @points)
+  proved require if searchable is some(fresh) { @has_fresh(fresh.planes) }
+  claim if searchable is some(fresh) { @has_fresh(fresh.planes) }
 
   // However many triangles are fresh, a point that's above one of them is kept.
   claim (any triangle in @fresh {
