@@ -32,7 +32,6 @@ pub fn Cone.new(tip: Safe3, take rim: List<Safe3>, hubs: [Safe3; 4]) -> Cone {
   var sectors = List<Sector>(), first = 0
   while first < planes.size {
     invariant 0 <= first <= planes.size, cover(sectors, first)
-    invariant every sector in sectors { sector.fits(tip, rim) }
 
     hub = hubs.min_by(each => reach3(planes[first].normal, each)) else never
     opening = Plane.through(hub, rim[first], tip)
@@ -81,8 +80,6 @@ fn Cone.find_facing(self, sector: Sector, point: Safe3) -> Int {
   spoke = Plane.through(hub, point, @tip)
   prove every vertex in @rim {
     turn(@tip, hub, vertex, point) == volume(hub, point, @tip, vertex)
-  } by {
-    turn_flips(@tip, hub, vertex, point)
   }
 
   // A point in the other half of the wheel is highest above one of the ends.

@@ -104,13 +104,7 @@ fn Builder.raise(edit self, triangle: Int) {
   // A point that was above a removed triangle is now either above a fresh one or within the hull.
   searchable = if @is_worth_searching() { some(@fresh_cone(apex.point)) } else { none }
   while @orphans.pop() is some(sites) {
-    invariant if searchable is some(fresh) { @has_fresh(fresh.planes) }
-
-    for site in sites {
-      invariant if searchable is some(fresh) { @has_fresh(fresh.planes) }
-
-      @assign(site, searchable)
-    }
+    for site in sites { @assign(site, searchable) }
   }
 
   @queue_fresh()

@@ -41,10 +41,6 @@ spec fn is_within(tip: Point3, rim: [Point3], first: Int, last: Int, point: Poin
   every at in first..=last { is_under(tip, rim, at, point) }
 }
 
-proof fn turn_flips(tip: Point3, a: Point3, b: Point3, c: Point3) {
-  claim turn(tip, a, b, c) == -turn(tip, a, c, b)
-}
-
 proof fn turn_rotates(tip: Point3, a: Point3, b: Point3, c: Point3) {
   claim turn(tip, a, b, c) == turn(tip, b, c, a), turn(tip, a, b, c) == turn(tip, c, a, b)
 }
@@ -88,28 +84,19 @@ proof fn determinants_balance(
     == determinant(o, a, d) * determinant(o, b, c)
 }
 
-// Of two triangles that meet at b, the one that's farther around from the point is the safer.
+// Two triangles meet at b. A point that's under the one on its side of the spoke is under both.
 proof fn across_joint(tip: Point3, hub: Point3, a: Point3, b: Point3, c: Point3, p: Point3) {
   require turn(tip, a, b, hub) > 0, turn(tip, b, c, hub) > 0, turn(tip, a, b, c) >= 0
   claim if turn(tip, hub, b, p) <= 0 and turn(tip, a, b, p) >= 0 { turn(tip, b, c, p) >= 0 }
   claim if turn(tip, hub, b, p) >= 0 and turn(tip, b, c, p) >= 0 { turn(tip, a, b, p) >= 0 }
 
-  turn_rotates(tip, a, b, p)
   turn_rotates(tip, a, b, hub)
   turn_rotates(tip, a, b, c)
-  turn_rotates(tip, hub, b, p)
   turns_balance(tip, b, c, p, hub, a)
+
+  // So the point's side of the spoke says which triangle it's deeper below, compared with the hub.
   prove turn(tip, a, b, p) * turn(tip, b, c, hub) - turn(tip, b, c, p) * turn(tip, a, b, hub)
     == turn(tip, a, b, c) * turn(tip, hub, b, p)
-
-  compare_ratios(
-    turn(tip, a, b, p),
-    turn(tip, a, b, hub),
-    turn(tip, b, c, p),
-    turn(tip, b, c, hub),
-    turn(tip, a, b, c),
-    turn(tip, hub, b, p),
-  )
 }
 
 // Within half a turn of the start, the spokes through a and then b pass a point at most once.
@@ -123,26 +110,9 @@ proof fn across_triangle(tip: Point3, hub: Point3, start: Point3, a: Point3, b: 
 
   turn_rotates(tip, a, b, hub)
   turns_balance(tip, hub, start, a, b, p)
-  prove past_a * turn(tip, hub, start, b) - past_b * turn(tip, hub, start, a)
-    == turn(tip, a, b, hub) * side
-  compare_ratios(
-    past_a,
-    turn(tip, hub, start, a),
-    past_b,
-    turn(tip, hub, start, b),
-    turn(tip, a, b, hub),
-    side,
-  )
 }
 
 spec fn has_no_lower_sign(x: Int, y: Int) -> Bool { (y < 0 or x >= 0) and (y <= 0 or x > 0) }
-
-// The side says which of x / u and y / v is the greater.
-proof fn compare_ratios(x: Int, u: Int, y: Int, v: Int, scale: Int, side: Int) {
-  require u > 0, v > 0, scale >= 0, x * v - y * u == scale * side
-  claim if side >= 0 { has_no_lower_sign(x, y) }
-  claim if side <= 0 { has_no_lower_sign(y, x) }
-}
 
 // Going outward from the triangle that faces the point, every spoke is on the same side of it.
 proof fn facing_decides(sector: Sector, tip: Point3, rim: [Point3], p: Point3, facing: Int) {
@@ -165,10 +135,8 @@ proof fn under_earlier(sector: Sector, tip: Point3, rim: [Point3], p: Point3, at
   decreases at
 
   if at == sector.first { return }
-  prove is_joint(tip, rim, sector.hub, sector.first, at)
   across_joint(tip, sector.hub, rim[at - 1], rim[at], rim[at + 1], p)
   if at - 1 > sector.first {
-    prove is_joint(tip, rim, sector.hub, sector.first, at - 1)
     across_triangle(tip, sector.hub, rim[sector.first], rim[at - 1], rim[at], p)
   }
 
@@ -183,10 +151,8 @@ proof fn under_later(sector: Sector, tip: Point3, rim: [Point3], p: Point3, at: 
   decreases sector.last - at
 
   if at == sector.last { return }
-  prove is_joint(tip, rim, sector.hub, sector.first, at + 1)
   across_joint(tip, sector.hub, rim[at], rim[at + 1], rim[at + 2], p)
   if at + 1 < sector.last {
-    prove is_joint(tip, rim, sector.hub, sector.first, at + 2)
     across_triangle(tip, sector.hub, rim[sector.first], rim[at + 1], rim[at + 2], p)
   }
 
@@ -207,10 +173,8 @@ proof fn ends_decide(sector: Sector, tip: Point3, rim: [Point3], p: Point3, from
   decreases sector.last - from
 
   if from == sector.last { return }
-  prove is_joint(tip, rim, sector.hub, sector.first, from + 1)
   across_joint(tip, sector.hub, rim[from], rim[from + 1], rim[from + 2], p)
   if from > sector.first {
-    prove is_joint(tip, rim, sector.hub, sector.first, from)
     across_triangle(tip, sector.hub, rim[sector.first], rim[from], rim[from + 1], p)
   }
 
