@@ -2,6 +2,7 @@
 
 import convex { Hull3, Point3, Tagged, hull3 }
 import random
+import ./clouds { Arc }
 import ./pace { Pace }
 import ./probes { Probe }
 
@@ -13,6 +14,11 @@ fn main() {
   check_rearranged(edit timer, 507_000)
   check_repeated(edit timer, 30_000)
   timer.check_probes(1_000_000, draws: 40)
+
+  // Points crowd at the ends of a thin ellipse, much as they do where a path stops.
+  thin = Arc { center: [-1, 1, 1], start: 0.5, sweep: 0.5, squash: 0.01 }
+  ring = Arc { center: [2, -1, -1], start: 0.75, sweep: 1.0 }
+  timer.check("a ring and a thin ellipse", clouds.two_arcs(thin, ring, 1_000_000))
 }
 
 fn check_merged(edit timer: Pace, n: Int) {
