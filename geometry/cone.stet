@@ -27,7 +27,9 @@ data Sector { first: Int, last: Int, hub: Safe3 }
 
 // The hubs are the corners of any tetrahedron within the cone. They only affect the speed, and so
 // does the cone's being convex, since a sector ends wherever it couldn't be searched any farther.
-pub fn Cone.new(tip: Safe3, take rim: List<Safe3>, hubs: [Safe3; 4]) -> Cone {
+pub fn Cone.new(tip: Safe3, take rim: List<Safe3>, hubs: [Safe3]) -> Cone {
+  require not rim.is_empty(), not hubs.is_empty()
+
   planes = List.filled_by(rim.size - 1, at => Plane.through(rim[at], rim[at + 1], tip))
   var sectors = List<Sector>(), first = 0
   while first < planes.size {

@@ -4,7 +4,6 @@
 // The result is a closed surface of triangles, none of them of zero area. Several may lie in one
 // plane, and a vertex may have ended up in the middle of a face or an edge of the hull.
 
-import arrays
 import random
 import ./cone { Cone }
 import ./points { Plane, Safe3, find_farthest, reach3 }
@@ -174,7 +173,7 @@ fn Builder.add_triangle(edit self, vertices: [Int; 3], neighbors: [Int; 3]) -> I
   place
 }
 
-// With this many fresh triangles, or this many points to give them, it's quicker to try each pair.
+// With so few fresh triangles, or so few points to give them, it's quicker to try each pair.
 const few = 16
 
 fn Builder.is_worth_searching(self) -> Bool {
@@ -192,7 +191,7 @@ fn Builder.fresh_cone(self, apex: Safe3) -> Cone {
   claim @has_fresh(result.planes)
 
   starts = @fresh.map(triangle => @vertices[@triangles[triangle].vertices[0]].point)
-  seed = arrays.map([0, 1, 2, 3], vertex => @vertices[vertex].point)
+  seed = @vertices[..4].map(site => site.point)
   built = Cone(apex, starts + [starts[0]], seed)
   if built.planes != @fresh.map(triangle => @triangles[triangle].plane) {
     panic("the fresh triangles are listed in order around the apex")
