@@ -17,6 +17,7 @@ None.
 11. The hulls are apart at every tick before the one that I'm given.
 12. However large the count of ticks, asking for the tick takes about as long as asking once when they meet on a move.
 13. Hulls that meet only between two ticks get the later one, though they're apart again by then. Rule 9 has no exception.
+14. A ring and a slowing path take at most twice as long to wrap as a sphere of as many points, wherever they're placed and however they crowd or repeat.
 
 ## Other rules
 - A zero direction makes every corner tie, so `farthest` returns the least.

@@ -104,15 +104,16 @@ These times are from bench/main.stet, for a million points on one core. Sorting 
 
 | Points | Corners | Time |
 |-|-:|-:|
-| 2D, filling a disk | 329 | 30 ms |
+| 2D, filling a disk | 329 | 40 ms |
 | 2D, on a circle | 258,764 | 120 ms |
-| 3D, filling a cube | 285 | 180 ms |
-| 3D, filling a ball | 4,454 | 220 ms |
-| 3D, on two arcs at right angles | 145,892 | 1.2 s |
-| 3D, on the rims of a cylinder | 419,988 | 2.4 s |
-| 3D, on a sphere | 1,000,000 | 6.1 s |
+| 3D, filling a cube | 285 | 120 ms |
+| 3D, filling a ball | 4,454 | 160 ms |
+| 3D, on two arcs at right angles | 145,892 | 0.8 s |
+| 3D, on a ring and a path that slows to a stop | 179,278 | 0.8 s |
+| 3D, on the rims of a cylinder | 419,988 | 1.8 s |
+| 3D, on a sphere | 1,000,000 | 4.4 s |
 
-In 3D, building can take quadratic time, and no bound on it is proved. The slowest of several thousand shapes that were tried is a thin ellipse at right angles to a circle, where a million points took 11 s. Building a solid needs about 700 bytes for each corner.
+In 3D, building can take quadratic time, and no bound on it is proved. The slowest that's known for a million points is the sphere, which takes from 4 to 6 s. About 1,100 placements of rings, arcs, thin ellipses and slowing paths, many with points that crowd and repeat, took at most 2.7 s at that size. Thousands of smaller ones took at most about 1.6 times as long as a sphere of as many points. Building a solid needs about 700 bytes for each corner.
 
 `locate` takes logarithmic time in 2D, and in 3D may look at every face, or at every edge of a flat polygon. `farthest` looks at every corner.
 
@@ -169,6 +170,7 @@ The proofs about tags are checked with Int tags, and those about collisions with
 
 ## What's checked at run time
 - Points that don't share a plane get a solid, with at least four faces and four corners that don't share one. That's checked on every call, and a failure would panic.
+- Before quickhull searches a large cone of new triangles, it checks that they go in order around their tip. A failure would panic. Given that, the search is proved to miss none that a point is above (geometry/cone.stet).
 - A collision's direction fits in Ints, and its search always has a next step. Both are checked on every call, and a failure would panic. The comments in geometry/collision.stet and crossing.stet say why they hold.
 - Many indexes inside the algorithms are checked too, so a bad one would panic.
 
@@ -181,4 +183,6 @@ Quickhull for solids isn't proved, and nor is joining its triangles into faces. 
 
 That `contact`, `sweep` and `first_tick` always finish is only tested too, and so is that reordering or retagging the points changes no answer. tests/ compares them with a brute-force model. test/collisions.stet compares `contact` with `locate` on the hull of all differences of points, and tries hulls of 50,000 points. test/budget.sh checks that round hulls usually take under 0.1 ms at 50 corners and 20 ms at 5,000, and that `first_tick` with a count of 2,000,000,000 takes at most twice as long as `sweep`.
 
-test/large.stet checks hulls of 200,000 points, though in 3D it locates only a hundred of each one's inputs, and every input of hulls of 2,000. test/speed.stet checks that pairs of arcs, which are hard for quickhull, take at most twice as long as a sphere. slow/importer.sh, which the gate doesn't run, checks that a project that adds the package can prove it.
+test/large.stet checks hulls of 200,000 points, though in 3D it locates only a hundred of each one's inputs, and every input of hulls of 2,000. test/speed.stet checks that pairs of arcs, and rings with slowing paths, take at most twice as long as a sphere, at up to 100,000 points.
+
+The gate doesn't run the scripts in slow/. slow/long_logs.sh times rings and paths of about a million points in the same way, and slow/importer.sh checks that a project that adds the package can prove it.

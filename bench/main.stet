@@ -3,6 +3,7 @@
 
 import convex
 import ./clouds { Cloud2, Cloud3 }
+import ./probes { Probe }
 
 fn main() -> u8 {
   count = requested_count() else {
@@ -22,6 +23,8 @@ fn main() -> u8 {
 
   arcs = clouds.half_hidden_arc(count)
   report("3D arcs", arcs, () => convex.hull3(arcs).corners.size)
+  probe = Probe {}.ring_and_path(count / 2)
+  report("3D probe", probe, () => convex.hull3(probe).corners.size)
   0
 }
 
