@@ -196,6 +196,45 @@ test "a shot that crosses a segment between two ticks lands on the later one" {
   expect wall.first_tick(shot, zero, xy(3, 0), 3) is none
 }
 
+test "a tick may lie beyond the limit on offsets" {
+  (first, second) = (hull2([xy(far, 0)]), hull2([xy(-far, 0)]))
+  expect first.first_tick(second, xy(1_999_999_999, 0), xy(2, 0), 1) == 1
+  expect first.contact(second, xy(2_000_000_001, 0)) fails :offset
+}
+
+test "segments on one line only touch" {
+  (long, short) = (hull2([zero, xy(4, 0)]), hull2([zero, xy(2, 0)]))
+  expect long.contact(short, xy(1, 0)) is :touching(_)
+  expect describe(long.sweep(short, xy(10, 0), xy(-20, 0))) == "3/10 to 3/5, only touching"
+  expect long.first_tick(short, xy(10, 0), xy(-4, 0), 5) == 2
+}
+
+const triangle_corners: List<Point2> = [zero, xy(6, 0), xy(0, 6)]
+const square_corners: List<Point2> = [zero, xy(2, 0), xy(2, 2), xy(0, 2)]
+
+// The second hull comes at the first along a diagonal, from the side that the sign gives.
+fn check_diagonal<A: Owned + Copy, B: Owned + Copy>(first: Hull2<A>, second: Hull2<B>, sign: Int) {
+  start = xy(7 * sign, 7 * sign)
+  expect first.contact(second, xy(3 * sign, 3 * sign)) == :touching(xy(sign, sign))
+  found = first.sweep(second, start, xy(-12 * sign, -12 * sign))
+  expect describe(found) == "1/3 to 3/4, overlapping" and found?.direction == xy(sign, sign)
+  expect first.first_tick(second, start, xy(-3 * sign, -3 * sign), 4) == 2
+}
+
+test "a square meets a triangle's long side, whatever the order and tags of their points" {
+  check_diagonal(hull2(triangle_corners), hull2(square_corners), 1)
+
+  triangle =
+    convex.tagged_hull2(triangle_corners.reversed().map(point => Tagged { point, tag: point.x }))
+  square =
+    convex.tagged_hull2(square_corners.reversed().map(point => Tagged { point, tag: Text("a") }))
+  check_diagonal(triangle, square, 1)
+}
+
+test "swapping the hulls and negating the move reverses only the directions" {
+  check_diagonal(hull2(square_corners), hull2(triangle_corners), -1)
+}
+
 test "scattered hulls meet on the same tick as in the model" (seed: Int) {
   var rng = random.new(seed)
   for spread in Spread.all {

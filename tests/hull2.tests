@@ -76,6 +76,12 @@ test "a coordinate beyond the limit is refused" {
   expect hull2([xy(far, -far), point, point]) fails OutOfRange { index: 1 }
 }
 
+test "tagged points are refused as untagged ones are" {
+  points = [xy(0, 0), xy(far, -far), xy(0, -far - 1), xy(far + 1, 0)]
+  expect tagged_hull2(numbered(points)) fails OutOfRange { index: 2 }
+  expect hull2(points) fails OutOfRange { index: 2 }
+}
+
 expect "{OutOfRange { index: 3 }}"
   == "point 3 has a coordinate that isn't from -1000000000 to 1000000000"
 
@@ -150,6 +156,15 @@ test "merging gives the hull of both sets together, tags and all" (seed: Int) {
       expect tagged_hull2(items[..cut]).merge(tagged_hull2(items[cut..])) == tagged_hull2(items)
     }
   }
+}
+
+test "only the corners' tags count toward equality" {
+  items = numbered([xy(0, 0), xy(4, 0), xy(0, 4), xy(1, 1)])
+  var new_inner = copy items, new_corner = copy items
+  new_inner[3].tag = 9
+  new_corner[2].tag = 9
+  expect tagged_hull2(new_inner) == tagged_hull2(items)
+  expect tagged_hull2(new_corner) != tagged_hull2(each(items, new_inner))
 }
 
 test "a hull says what shape it is" {

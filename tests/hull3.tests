@@ -1,4 +1,4 @@
-import convex { Hull3, OutOfRange, Point3, Tagged, hull3, max_coordinate, tagged_hull3 }
+import convex { Hull3, OutOfRange, Plane, Point3, Tagged, hull3, max_coordinate, tagged_hull3 }
 import random
 import ../bench/probes { Probe }
 import ./model3 as model
@@ -142,6 +142,14 @@ test "a flat polygon has two faces, back to back" {
   expect hull.faces.map(face => face.plane.normal) == [xyz(0, 0, -4), xyz(0, 0, 4)]
 }
 
+test "a face's plane isn't reduced" {
+  hull = tagged_hull3(numbered([xyz(6, 0, 0), xyz(0, 3, 0), xyz(0, 0, 2)]))
+  expect hull.corners.map(corner => corner.tag) == [2, 1, 0]
+  expect hull.faces.map(face => face.corners) == [[0, 1, 2], [0, 2, 1]]
+  expect hull.faces[0].plane == Plane { normal: xyz(-6, -12, -18), offset: -36 }
+  expect hull.faces[1].plane == Plane { normal: xyz(6, 12, 18), offset: 36 }
+}
+
 test "every part of a small grid has the model's corners and faces" {
   grid = cube(3).filter(p => p.x < 2 and p.y < 2 and (p.z < 2 or p.x == p.y))
   for mask in 0..1 << grid.size {
@@ -219,6 +227,12 @@ test "a coordinate beyond the limit is refused" {
   expect hull3([xyz(far, -far, far), point, point]) fails OutOfRange { index: 1 }
 }
 
+test "tagged points are refused as untagged ones are" {
+  points = [xyz(0, 0, 0), xyz(1, 1, 1), xyz(0, 0, far + 1), xyz(-far - 1, 0, 0)]
+  expect tagged_hull3(numbered(points)) fails OutOfRange { index: 2 }
+  expect hull3(points) fails OutOfRange { index: 2 }
+}
+
 test "a point is inside, on or outside a cube" {
   hull = hull3(cube(3))
   expect hull.locate(xyz(1, 1, 1)) == :inside and hull.contains(xyz(1, 1, 1))
@@ -289,6 +303,27 @@ test "merging gives the hull of both sets together, tags and all" (seed: Int) {
     merged = tagged_hull3(items[..first.size]).merge(tagged_hull3(items[first.size..]))
     expect merged == tagged_hull3(items)
   }
+}
+
+test "two segments merge into a solid, or into a polygon if they share a plane" {
+  segment = hull3([xyz(0, 0, 0), xyz(2, 0, 0)])
+  solid = segment.merge(hull3([xyz(1, -1, 1), xyz(1, 1, 1)]))
+  expect solid.shape() == :solid
+  expect solid.faces.map(face => face.corners) == [[0, 1, 2], [0, 2, 3], [0, 3, 1], [1, 3, 2]]
+
+  polygon = segment.merge(hull3([xyz(1, -1, 0), xyz(1, 1, 0)]))
+  expect polygon.shape() == :polygon
+  expect polygon.faces.map(face => face.corners) == [[0, 1, 3, 2], [0, 2, 3, 1]]
+  expect polygon.triangles() == [[0, 1, 3], [0, 3, 2], [0, 2, 3], [0, 3, 1]]
+}
+
+test "only the corners' tags count toward equality" {
+  items = numbered([xyz(0, 0, 0), xyz(4, 0, 0), xyz(0, 4, 0), xyz(1, 1, 0)])
+  var new_inner = copy items, new_corner = copy items
+  new_inner[3].tag = 9
+  new_corner[2].tag = 9
+  expect tagged_hull3(new_inner) == tagged_hull3(items)
+  expect tagged_hull3(new_corner) != tagged_hull3(each(items, new_inner))
 }
 
 test "a tag can own memory" {
