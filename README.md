@@ -185,4 +185,4 @@ That `contact`, `sweep` and `first_tick` always finish is only tested too, and s
 
 test/large.stet checks hulls of 200,000 points, though in 3D it locates only a hundred of each one's inputs, and every input of hulls of 2,000. test/speed.stet checks that pairs of arcs, and rings with slowing paths, take at most twice as long as a sphere, at up to 100,000 points.
 
-The gate doesn't run the scripts in slow/. slow/long_logs.sh times rings and paths of about a million points in the same way, and slow/importer.sh checks that a project that adds the package can prove it.
+The gate doesn't run the scripts in slow/. slow/hard_shapes.sh times rings and paths of about a million points in the same way, and slow/importer.sh checks that a project that adds the package can prove it.

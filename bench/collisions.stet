@@ -1,7 +1,8 @@
 // Times both collision questions on pairs of hulls that have about as many corners as points.
 
 import convex
-import ./clouds { Cloud3, Move }
+import ../support/clouds { Cloud3 }
+import ../support/moves { Move, moves2, moves3 }
 
 const move_count = 200
 
@@ -9,7 +10,7 @@ fn main() {
   for count in [50, 5_000] {
     circle = clouds.points2(:circle, 2 * count)
     (a, b) = (convex.hull2(circle[..count]), convex.hull2(circle[count..]))
-    moves = clouds.moves2(move_count)
+    moves = moves2(move_count)
     report("2D circle, contact", count, moves, each => a.contact(b, each.offset) is :overlapping)
     report("2D circle, sweep", count, moves, each => a.sweep(b, each.offset, each.move) is not none)
 
@@ -20,7 +21,7 @@ fn main() {
 fn time3(cloud: Cloud3, count: Int) {
   points = clouds.points3(cloud, 2 * count)
   (a, b) = (convex.hull3(points[..count]), convex.hull3(points[count..]))
-  moves = clouds.moves3(move_count)
+  moves = moves3(move_count)
   report("3D {cloud}, contact", count, moves, each => a.contact(b, each.offset) is :overlapping)
   report("3D {cloud}, sweep", count, moves, each => a.sweep(b, each.offset, each.move) is not none)
 }

@@ -2,8 +2,9 @@
 // points to use, which is a million if it's left out.
 
 import convex
-import ./clouds { Cloud2, Cloud3 }
-import ./probes { Probe }
+import ../support/arcs { half_hidden_arc }
+import ../support/clouds { Cloud2, Cloud3 }
+import ../support/probes { Probe }
 
 fn main() -> u8 {
   count = requested_count() else {
@@ -21,7 +22,7 @@ fn main() -> u8 {
     report("3D {cloud}", points, () => convex.hull3(points).corners.size)
   }
 
-  arcs = clouds.half_hidden_arc(count)
+  arcs = half_hidden_arc(count)
   report("3D arcs", arcs, () => convex.hull3(arcs).corners.size)
   probe = Probe {}.ring_and_path(count / 2)
   report("3D probe", probe, () => convex.hull3(probe).corners.size)

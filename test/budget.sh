@@ -5,5 +5,5 @@ set -eu
 scratch=$(mktemp -d)
 trap 'rm -rf "$scratch"' EXIT
 
-stet build bench/budget.stet -o "$scratch/budget"
+stet build test/budget/main.stet -o "$scratch/budget"
 "$scratch/budget"

@@ -1,7 +1,9 @@
 // Asks the collision questions of hulls that are too large for the tests' model.
 
 import convex { Hull3, Location, Point3 }
-import ../bench/clouds { Cloud3 }
+import ../support/arcs
+import ../support/clouds { Cloud3 }
+import ../support/moves { moves3 }
 
 const zero = Point3 { x: 0, y: 0, z: 0 }
 
@@ -15,7 +17,7 @@ fn main() {
   }
 
   for cloud in Cloud3.all { check_against_itself(convex.hull3(halved(cloud, 50_000))) }
-  check_against_itself(convex.hull3(clouds.half_hidden_arc(50_000).map(half)))
+  check_against_itself(convex.hull3(arcs.half_hidden_arc(50_000).map(half)))
 }
 
 fn verify(holds: Bool, rule: Str) {
@@ -52,7 +54,7 @@ fn check_against_difference(first: [Point3], second: [Point3]) {
 // A copy that's shifted by the hull's whole width in some direction just touches it, and does again
 // when it has moved through to the other side.
 fn check_against_itself(hull: Hull3) {
-  for each in clouds.moves3(10) {
+  for each in moves3(10) {
     front = hull.farthest(each.move) else never
     back = hull.farthest(minus(zero, each.move)) else never
     width = minus(front.point, back.point)

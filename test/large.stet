@@ -1,7 +1,8 @@
 // Builds each of the benchmark's hulls from a large input, and checks what can be checked quickly.
 
 import convex { Hull3, Point2, Point3 }
-import ../bench/clouds { Cloud2, Cloud3 }
+import ../support/arcs
+import ../support/clouds { Cloud2, Cloud3 }
 
 const count = 200_000
 
@@ -23,8 +24,8 @@ fn main() {
   }
 
   Console.print("3D arcs")
-  check3(clouds.half_hidden_arc(count))
-  check_every_input(clouds.half_hidden_arc(modest_count))
+  check3(arcs.half_hidden_arc(count))
+  check_every_input(arcs.half_hidden_arc(modest_count))
 
   bowl = convex.hull3(clouds.points3(:bowl, count))
   verify(bowl.corners.size == count, "every point of a paraboloid is a corner")

@@ -1,9 +1,9 @@
 // Checks that hard shapes take little longer than a sphere, where every point is a corner.
 
 import random
-import ../bench/clouds { Arc }
-import ../bench/pace { Pace }
-import ../bench/probes { Probe }
+import ../support/arcs { Arc }
+import ../support/probes { Probe }
+import ../support/timing { Timer }
 
 const count = 100_000
 
@@ -25,7 +25,7 @@ const hard_pairs = [
 ]
 
 fn main() {
-  var timer = Pace {}
+  var timer = Timer {}
   var rng = random.new(1)
   for _ in 0..10 {
     for (level, upright) in hard_pairs {
@@ -34,7 +34,7 @@ fn main() {
   }
 
   for _ in 0..30 { check_arcs(edit timer, any_arc(edit rng), any_arc(edit rng)) }
-  timer.check("a half-hidden arc", clouds.half_hidden_arc(count))
+  timer.check("a half-hidden arc", arcs.half_hidden_arc(count))
   timer.check("a ring and a slowing path", Probe {}.ring_and_path(30_000))
   timer.check_probes(20_000, draws: 100)
   timer.check_probes(count, draws: 30)
@@ -57,6 +57,6 @@ fn any_arc(edit rng: random.Rng) -> Arc {
   }
 }
 
-fn check_arcs(edit timer: Pace, level: Arc, upright: Arc) {
-  timer.check("{level} with {upright}", clouds.two_arcs(level, upright, count))
+fn check_arcs(edit timer: Timer, level: Arc, upright: Arc) {
+  timer.check("{level} with {upright}", arcs.two_arcs(level, upright, count))
 }

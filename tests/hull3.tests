@@ -1,6 +1,6 @@
 import convex { Hull3, OutOfRange, Plane, Point3, Tagged, hull3, max_coordinate, tagged_hull3 }
 import random
-import ../bench/probes { Probe }
+import ../support/probes { Probe }
 import ./model3 as model
 
 const far = max_coordinate

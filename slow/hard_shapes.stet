@@ -1,15 +1,16 @@
-// Fails unless rings and slowing paths of up to a million points are wrapped rightly and in time.
+// Fails unless rings with slowing paths or a thin ellipse, of up to about a million points, are
+// wrapped rightly and in time.
 
 import convex { Hull3, Point3, Tagged, hull3 }
 import random
-import ./clouds { Arc }
-import ./pace { Pace }
-import ./probes { Probe }
+import ../support/arcs { Arc }
+import ../support/probes { Probe }
+import ../support/timing { Timer }
 
 data Broken { rule: Text }
 
 fn main() {
-  var timer = Pace {}
+  var timer = Timer {}
   check_merged(edit timer, 500_000)
   check_rearranged(edit timer, 507_000)
   check_repeated(edit timer, 30_000)
@@ -18,16 +19,16 @@ fn main() {
   // Points crowd at the ends of a thin ellipse, much as they do where a path stops.
   thin = Arc { center: [-1, 1, 1], start: 0.5, sweep: 0.5, squash: 0.01 }
   ring = Arc { center: [2, -1, -1], start: 0.75, sweep: 1.0 }
-  timer.check("a ring and a thin ellipse", clouds.two_arcs(thin, ring, 1_000_000))
+  timer.check("a ring and a thin ellipse", arcs.two_arcs(thin, ring, 1_000_000))
 }
 
-fn check_merged(edit timer: Pace, n: Int) {
+fn check_merged(edit timer: Timer, n: Int) {
   points = Probe {}.ring_and_path(n)
   timer.check("a ring and a path", points)
   verify(hull3(points) == hull3(points[..n]).merge(hull3(points[n..])), "the two merge into it")
 }
 
-fn check_rearranged(edit timer: Pace, n: Int) {
+fn check_rearranged(edit timer: Timer, n: Int) {
   points = Probe {}.ring_and_path(n)
   distinct = Set.of(points).keys()
   var shuffled = copy points, rng = random.new(1)
@@ -40,7 +41,7 @@ fn check_rearranged(edit timer: Pace, n: Int) {
   verify(hull3(shuffled) == hull and hull3(distinct) == hull, "order and repeats change nothing")
 }
 
-fn check_repeated(edit timer: Pace, n: Int) {
+fn check_repeated(edit timer: Timer, n: Int) {
   points = Probe {}.ring_and_path(n)
   repeated = List.filled_by(10 * points.size, at => points[at % points.size])
   timer.check("ten times over", repeated)

@@ -1,11 +1,12 @@
 // Fails unless round hulls usually answer the collision questions in the time that's promised.
 
 import convex { Point2, Point3, max_shift }
-import ./clouds { Move }
+import ../../support/clouds
+import ../../support/moves { Move, moves2, moves3 }
 
 const far = max_shift
 
-data TooSlow { limit: Duration }
+data TooOftenLate { limit: Duration }
 data SlowerThanSweep { tick: Duration, sweep: Duration }
 
 fn main() {
@@ -16,8 +17,8 @@ fn main() {
 fn check_speed(count: Int, limit: Duration) {
   circle = clouds.points2(:circle, 2 * count)
   (a, b) = (convex.hull2(circle[..count]), convex.hull2(circle[count..]))
-  check_time(clouds.moves2(50), limit, each => a.contact(b, each.offset) is :overlapping)
-  check_time(clouds.moves2(50), limit, each => a.sweep(b, each.offset, each.move) is not none)
+  check_time(moves2(50), limit, each => a.contact(b, each.offset) is :overlapping)
+  check_time(moves2(50), limit, each => a.sweep(b, each.offset, each.move) is not none)
   check_ticks(
     () => a.sweep(b, Point2 { x: far, y: far }, Point2 { x: -far, y: -far }) is not none,
     () => a.first_tick(b, Point2 { x: far, y: far }, Point2 { x: -1, y: -1 }, far) is not none,
@@ -25,8 +26,8 @@ fn check_speed(count: Int, limit: Duration) {
 
   sphere = clouds.points3(:sphere, 2 * count)
   (c, d) = (convex.hull3(sphere[..count]), convex.hull3(sphere[count..]))
-  check_time(clouds.moves3(50), limit, each => c.contact(d, each.offset) is :overlapping)
-  check_time(clouds.moves3(50), limit, each => c.sweep(d, each.offset, each.move) is not none)
+  check_time(moves3(50), limit, each => c.contact(d, each.offset) is :overlapping)
+  check_time(moves3(50), limit, each => c.sweep(d, each.offset, each.move) is not none)
   start = Point3 { x: far, y: far, z: far }
   check_ticks(
     () => c.sweep(d, start, Point3 { x: -far, y: -far, z: -far }) is not none,
@@ -36,7 +37,7 @@ fn check_speed(count: Int, limit: Duration) {
 
 // The machine may be busy, so each call has three tries, and one in five may still be late.
 fn check_time<P, E>(moves: [Move<P>], limit: Duration, collides: fn(Move<P>) -> Bool fails E)
-    fails E | TooSlow {
+    fails E | TooOftenLate {
   var late = 0, hits = 0
   for move in moves {
     for tries in 1..=3 {
@@ -51,7 +52,7 @@ fn check_time<P, E>(moves: [Move<P>], limit: Duration, collides: fn(Move<P>) -> 
     panic("some of the moves have to collide, since that's the slow case")
   }
 
-  if late > moves.size / 5 { fail TooSlow { limit } }
+  if late > moves.size / 5 { fail TooOftenLate { limit } }
 }
 
 // Both are asked about the same move. They take turns, and only the best time of each counts.
