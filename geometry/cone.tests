@@ -1,7 +1,6 @@
 import random
-import ./points { Point3, max_coordinate }
-
-fn xyz(x: Int, y: Int, z: Int) -> Safe3 { Point3 { x, y, z } }
+import ../support/shorthand { xyz }
+import ./points { max_coordinate }
 
 fn near_origin(edit rng: random.Rng, limit: Int) -> Safe3 {
   xyz(rng.between(-limit, limit), rng.between(-limit, limit), rng.between(-limit, limit))
@@ -27,12 +26,12 @@ test "the search is right even for a tangled rim, and hubs that are anywhere" (s
 // Each sector is searched separately, so having many would only show as lost time.
 test "a pyramid has few sectors, though its triangles share planes and every hub is on them" {
   side = List.filled_by(20, step => step - 10)
-  var rim = side.map(i => xyz(i, -10, 0))
+  var rim: List<Safe3> = side.map(i => xyz(i, -10, 0))
     + side.map(i => xyz(10, i, 0))
     + side.map(i => xyz(-i, 10, 0))
     + side.map(i => xyz(-10, -i, 0))
   tip = xyz(0, 0, 5)
-  hubs = [rim[0], rim[20], rim[50], tip]
+  hubs: List<Safe3> = [rim[0], rim[20], rim[50], tip]
   rim.rotate_left(each(0..80))
 
   cone = Cone(tip, rim + [rim[0]], hubs)

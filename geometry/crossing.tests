@@ -1,6 +1,5 @@
+import ../support/shorthand { xyz }
 import ./points { Safe3 }
-
-fn xyz(x: Int, y: Int, z: Int) -> Point3 { Point3 { x, y, z } }
 
 // Looks up the z axis from a point.
 fn look_up(corners: [Safe3], x: Int, y: Int) -> Crossing {

@@ -1,6 +1,6 @@
-const far = points.max_coordinate
+import ../support/shorthand { xyz }
 
-fn xyz(x: Int, y: Int, z: Int) -> Point3 { Point3 { x, y, z } }
+const far = points.max_coordinate
 
 test "a wall is as far out as any corner less any other" {
   first: List<Safe3> = [xyz(0, 0, 0), xyz(4, 0, 0), xyz(0, 4, 0)]

@@ -1,8 +1,7 @@
 import random
+import ../support/shorthand { xyz }
 import ./points { Point3, are_in_line, max_coordinate }
 import ./span
-
-fn xyz(x: Int, y: Int, z: Int) -> Safe3 { Point3 { x, y, z } }
 
 fn check_mesh(points: [Safe3]) {
   :space(a, b, c, d) = span.of(points) else return
@@ -39,7 +38,7 @@ test "the mesh is closed, and no point is above any of its triangles" (seed: Int
 
 test "the search of a cone finds a triangle that a point is above, if there's one" (seed: Int) {
   var rng = random.new(seed)
-  points = List.filled_by(rng.between(3, 40), i => xyz(i, i * i, 0)) + [xyz(1, 2, -1)]
+  points: List<Safe3> = List.filled_by(rng.between(3, 40), i => xyz(i, i * i, 0)) + [xyz(1, 2, -1)]
   :space(a, b, c, d) = span.of(points) else never
   Mesh { vertices, triangles } = wrap(points, [a, b, c, d])
 

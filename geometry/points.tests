@@ -1,7 +1,6 @@
-const far = max_coordinate
+import ../support/shorthand { xy, xyz }
 
-fn xy(x: Int, y: Int) -> Safe2 { Point2 { x, y } }
-fn xyz(x: Int, y: Int, z: Int) -> Safe3 { Point3 { x, y, z } }
+const far = max_coordinate
 
 test turn {
   xy(0, 0), xy(2, 0), xy(0, 3)                     => 6

@@ -1,6 +1,4 @@
-import ./points { Point3 }
-
-fn xyz(x: Int, y: Int, z: Int) -> Safe3 { Point3 { x, y, z } }
+import ../support/shorthand { xyz }
 
 test "points that fill less than space" {
   expect of([]) == :nothing

@@ -1,7 +1,7 @@
-fn xyz(x: Int, y: Int, z: Int) -> Safe3 { Point3 { x, y, z } }
+import ../support/shorthand { xyz }
 
 test "a cube has eight corners and six square faces, whichever points the mesh started from" {
-  grid = List.filled_by(27, i => xyz(i / 9, i / 3 % 3, i % 3))
+  grid: List<Safe3> = List.filled_by(27, i => xyz(i / 9, i / 3 % 3, i % 3))
 
   // The second seed is three middles of edges and the middle of a face.
   seed = each([0, 6, 18, 2], [1, 3, 9, 14])
@@ -13,10 +13,10 @@ test "a cube has eight corners and six square faces, whichever points the mesh s
 }
 
 test "a vertex in the middle of an edge is dropped from a face with many corners" {
-  rims = [0, 2].flat_map(z => List.filled_by(40, i => xyz(2 * i, 2 * i * i, z)))
+  rims: List<Safe3> = [0, 2].flat_map(z => List.filled_by(40, i => xyz(2 * i, 2 * i * i, z)))
 
   // The mesh starts from the middles of three edges of the floor and of one upright edge.
-  points = rims + [xyz(1, 1, 0), xyz(41, 841, 0), xyz(21, 221, 0), xyz(0, 0, 1)]
+  points: List<Safe3> = rims + [xyz(1, 1, 0), xyz(41, 841, 0), xyz(21, 221, 0), xyz(0, 0, 1)]
   surface = of_mesh(mesh.wrap(points, [80, 81, 82, 83]), proof_only(points))
   expect surface.corners.map(index => points[index]) == rims.sorted()
   expect surface.faces.map(face => face.corners.size).sorted() == List.filled(40, 4) + [40, 40]

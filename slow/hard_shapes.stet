@@ -1,13 +1,13 @@
 // Fails unless rings with slowing paths or a thin ellipse, of up to about a million points, are
 // wrapped rightly and in time.
 
-import convex { Hull3, Point3, Tagged, hull3 }
+import convex { Hull3, Point3, hull3 }
 import random
 import ../support/arcs { Arc }
 import ../support/probes { Probe }
+import ../support/rules { verify }
+import ../support/shorthand { numbered }
 import ../support/timing { Timer }
-
-data Broken { rule: Text }
 
 fn main() {
   var timer = Timer {}
@@ -48,10 +48,4 @@ fn check_repeated(edit timer: Timer, n: Int) {
   verify(numbered_hull(repeated) == numbered_hull(points), "each corner keeps its first tag")
 }
 
-fn numbered_hull(points: [Point3]) -> Hull3<Int> {
-  convex.tagged_hull3(List.filled_by(points.size, at => Tagged { point: points[at], tag: at }))
-}
-
-fn verify(holds: Bool, rule: Str) {
-  if not holds { fail Broken { rule } }
-}
+fn numbered_hull(points: [Point3]) -> Hull3<Int> { convex.tagged_hull3(numbered(points)) }

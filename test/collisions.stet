@@ -1,13 +1,13 @@
 // Asks the collision questions of hulls that are too large for the tests' model.
 
-import convex { Hull3, Location, Point3 }
+import convex { Hull3, Point3 }
 import ../support/arcs
 import ../support/clouds { Cloud3 }
 import ../support/moves { moves3 }
+import ../support/rules { verify }
+import ../support/shorthand { location_of, minus }
 
 const zero = Point3 { x: 0, y: 0, z: 0 }
-
-data Broken { rule: Text }
 
 fn main() {
   for first in Cloud3.all {
@@ -19,12 +19,6 @@ fn main() {
   for cloud in Cloud3.all { check_against_itself(convex.hull3(halved(cloud, 50_000))) }
   check_against_itself(convex.hull3(arcs.half_hidden_arc(50_000).map(half)))
 }
-
-fn verify(holds: Bool, rule: Str) {
-  if not holds { fail Broken { rule } }
-}
-
-fn minus(a: Point3, b: Point3) -> Point3 { Point3 { x: a.x - b.x, y: a.y - b.y, z: a.z - b.z } }
 
 fn half(point: Point3) -> Point3 { Point3 { x: point.x / 2, y: point.y / 2, z: point.z / 2 } }
 
@@ -41,12 +35,7 @@ fn check_against_difference(first: [Point3], second: [Point3]) {
   difference = convex.hull3(offsets)
   rim = difference.corners.map(corner => corner.point)
   for offset in offsets[..200] + rim + rim.map(point => Point3 { ..point, y: point.y + 1 }) {
-    location: Location = match a.contact(b, offset) {
-      :apart(_) => :outside
-      :touching(_) => :on
-      :overlapping => :inside
-    }
-
+    location = location_of(a.contact(b, offset))
     verify(location == difference.locate(offset), "hulls meet as the offset is in their difference")
   }
 }

@@ -3,13 +3,12 @@
 import convex { Hull3, Point2, Point3 }
 import ../support/arcs
 import ../support/clouds { Cloud2, Cloud3 }
+import ../support/rules { Broken, verify }
 
 const count = 200_000
 
 // With this many points, every one can be tried against every face.
 const modest_count = 2_000
-
-data Broken { rule: Text }
 
 fn main() {
   for cloud in Cloud2.all {
@@ -29,10 +28,6 @@ fn main() {
 
   bowl = convex.hull3(clouds.points3(:bowl, count))
   verify(bowl.corners.size == count, "every point of a paraboloid is a corner")
-}
-
-fn verify(holds: Bool, rule: Str) {
-  if not holds { fail Broken { rule } }
 }
 
 fn check2(points: [Point2]) {

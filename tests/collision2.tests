@@ -1,14 +1,13 @@
 import convex {
-  Contact, Encounter, Hull2, Location, NegativeCount, Point2, Point3, Tagged, TooFar, hull2,
-  max_coordinate, max_shift,
+  Contact, Encounter, Hull2, NegativeCount, Point2, Point3, Tagged, TooFar, hull2, max_coordinate,
+  max_shift,
 }
 import random
-import ./scenes { Scene, Spread, describe, minus, xyz }
+import ../support/shorthand { location_of, minus, xy, xyz }
+import ./scenes { Scene, Spread, describe }
 
 const far = max_coordinate
 const zero = xy(0, 0)
-
-fn xy(x: Int, y: Int) -> Point2 { Point2 { x, y } }
 
 fn box(low: Point2, high: Point2) -> Hull2 {
   hull2([low, xy(high.x, low.y), high, xy(low.x, high.y)])
@@ -35,14 +34,6 @@ fn sweep_in(scene: Scene) -> Encounter<Point3>? {
     last: found.last,
     overlaps: found.overlaps,
     direction: found.direction.map(up),
-  }
-}
-
-fn location_of(contact: Contact<Point2>) -> Location {
-  match contact {
-    :apart(_) => :outside
-    :touching(_) => :on
-    :overlapping => :inside
   }
 }
 

@@ -1,8 +1,7 @@
-import convex {
-  Contact, Hull3, Location, NegativeCount, Point3, Tagged, TooFar, hull3, max_coordinate, max_shift,
-}
+import convex { Hull3, NegativeCount, Point3, Tagged, TooFar, hull3, max_coordinate, max_shift }
 import random
-import ./scenes { Scene, Spread, describe, minus, xyz }
+import ../support/shorthand { location_of, minus, xyz }
+import ./scenes { Scene, Spread, describe }
 
 const far = max_coordinate
 const zero = xyz(0, 0, 0)
@@ -11,14 +10,6 @@ fn box(low: Point3, high: Point3) -> Hull3 {
   hull3(List.filled_by(8, at => {
     xyz([low.x, high.x][at % 2], [low.y, high.y][at / 2 % 2], [low.z, high.z][at / 4])
   }))
-}
-
-fn location_of(contact: Contact<Point3>) -> Location {
-  match contact {
-    :apart(_) => :outside
-    :touching(_) => :on
-    :overlapping => :inside
-  }
 }
 
 test "crossed planks overlap, though no corner of one is in the other" {

@@ -1,5 +1,6 @@
 import convex { OutOfRange, Point2, Tagged, max_coordinate, hull2, tagged_hull2 }
 import random
+import ../support/shorthand { numbered, xy }
 import ./model2 as model
 
 const far = max_coordinate
@@ -7,18 +8,12 @@ const far = max_coordinate
 // A few values make points repeat and line up. The second set makes them only just fail to.
 const scales = [[-3, -2, -1, 0, 1, 2, 3], [-far, 1 - far, -1, 0, 1, far - 1, far]]
 
-fn xy(x: Int, y: Int) -> Point2 { Point2 { x, y } }
-
 fn scatter(edit rng: random.Rng, count: Int, values: [Int]) -> List<Point2> {
   List.filled_by(count, _ => xy(values[rng.below(values.size)], values[rng.below(values.size)]))
 }
 
 fn corners_of(points: [Point2]) -> List<Point2> {
   hull2(points).corners.map(corner => corner.point)
-}
-
-fn numbered(points: [Point2]) -> List<Tagged<Point2, Int>> {
-  List.filled_by(points.size, at => Tagged { point: points[at], tag: at })
 }
 
 fn check_corners(points: [Point2]) {

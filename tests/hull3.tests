@@ -1,11 +1,10 @@
 import convex { Hull3, OutOfRange, Plane, Point3, Tagged, hull3, max_coordinate, tagged_hull3 }
 import random
 import ../support/probes { Probe }
+import ../support/shorthand { numbered, xyz }
 import ./model3 as model
 
 const far = max_coordinate
-
-fn xyz(x: Int, y: Int, z: Int) -> Point3 { Point3 { x, y, z } }
 
 // How a test's points are spread. Most of these make points repeat, line up or share a plane, and
 // the extremes make them only just fail to.
@@ -44,10 +43,6 @@ fn step_along(normal: Point3, p: Point3) -> Point3 {
 
 fn corners_of(points: [Point3]) -> List<Point3> {
   hull3(points).corners.map(corner => corner.point)
-}
-
-fn numbered(points: [Point3]) -> List<Tagged<Point3, Int>> {
-  List.filled_by(points.size, at => Tagged { point: points[at], tag: at })
 }
 
 fn check_against_model(points: [Point3]) {

@@ -4,10 +4,7 @@
 import big { Integer }
 import convex { Contact, Encounter, Fraction, Point3, max_coordinate }
 import random
-
-pub fn xyz(x: Int, y: Int, z: Int) -> Point3 { Point3 { x, y, z } }
-
-pub fn minus(a: Point3, b: Point3) -> Point3 { xyz(a.x - b.x, a.y - b.y, a.z - b.z) }
+import ../support/shorthand { minus, xyz }
 
 // Neither list is empty. In 2D, every z is zero.
 pub data Scene {
