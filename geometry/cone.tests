@@ -1,23 +1,14 @@
 import random
 import ../support/shorthand { xyz }
+import ../support/spreads { near_origin }
+import ./helpers { check_search }
 import ./points { max_coordinate }
-
-fn near_origin(edit rng: random.Rng, limit: Int) -> Safe3 {
-  xyz(rng.between(-limit, limit), rng.between(-limit, limit), rng.between(-limit, limit))
-}
-
-fn check_search(cone: Cone, point: Safe3) {
-  match cone.find_below(point) {
-    some(found) => expect cone.planes[found].is_below(point)
-    none => expect not cone.planes.any(plane => plane.is_below(point))
-  }
-}
 
 test "the search is right even for a tangled rim, and hubs that are anywhere" (seed: Int) {
   var rng = random.new(seed)
   for limit in [1, 3, max_coordinate] {
     [tip, a, b, c, d] = List.filled_by(5, _ => near_origin(edit rng, limit)) else never
-    rim = List.filled_by(rng.between(1, 8), _ => near_origin(edit rng, limit))
+    rim: List<Safe3> = List.filled_by(rng.between(1, 8), _ => near_origin(edit rng, limit))
     cone = Cone(tip, rim, [a, b, c, d])
     for _ in 0..50 { check_search(cone, near_origin(edit rng, limit)) }
   }

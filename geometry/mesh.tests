@@ -1,6 +1,8 @@
 import random
 import ../support/shorthand { xyz }
-import ./points { Point3, are_in_line, max_coordinate }
+import ../support/spreads { near_origin }
+import ./helpers { check_search }
+import ./points { are_in_line, max_coordinate }
 import ./span
 
 fn check_mesh(points: [Safe3]) {
@@ -28,11 +30,7 @@ fn check_mesh(points: [Safe3]) {
 test "the mesh is closed, and no point is above any of its triangles" (seed: Int) {
   var rng = random.new(seed)
   for limit in [1, 2, 5, max_coordinate] {
-    check_mesh(List.filled_by(rng.below(80), _ => Point3 {
-      x: rng.between(-limit, limit),
-      y: rng.between(-limit, limit),
-      z: rng.between(-limit, limit),
-    }))
+    check_mesh(List.filled_by(rng.below(80), _ => near_origin(edit rng, limit)))
   }
 }
 
@@ -49,15 +47,12 @@ test "the search of a cone finds a triangle that a point is above, if there's on
   builder.remove_visible(first, apex)
   builder.add_cone(Site { point: apex, index: points.size })
 
-  planes = builder.fresh.map(triangle => builder.triangles[triangle].plane)
   searchable = builder.fresh_cone(apex)
+  expect searchable.planes == builder.fresh.map(triangle => builder.triangles[triangle].plane)
   for _ in 0..200 {
     near = rng.choice(points + [apex]) else never
     point =
       xyz(near.x + rng.between(-2, 2), near.y + rng.between(-2, 2), near.z + rng.between(-2, 2))
-    match searchable.find_below(point) {
-      some(found) => expect planes[found].is_below(point)
-      none => expect not planes.any(plane => plane.is_below(point))
-    }
+    check_search(searchable, point)
   }
 }

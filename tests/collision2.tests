@@ -4,7 +4,8 @@ import convex {
 }
 import random
 import ../support/shorthand { location_of, minus, xy, xyz }
-import ./scenes { Scene, Spread, describe }
+import ../support/spreads { Spread }
+import ./scenes { Scene, describe }
 
 const far = max_coordinate
 const zero = xy(0, 0)

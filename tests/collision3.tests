@@ -1,7 +1,8 @@
 import convex { Hull3, NegativeCount, Point3, Tagged, TooFar, hull3, max_coordinate, max_shift }
 import random
 import ../support/shorthand { location_of, minus, xyz }
-import ./scenes { Scene, Spread, describe }
+import ../support/spreads { Spread }
+import ./scenes { Scene, describe }
 
 const far = max_coordinate
 const zero = xyz(0, 0, 0)

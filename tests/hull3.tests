@@ -2,36 +2,10 @@ import convex { Hull3, OutOfRange, Plane, Point3, Tagged, hull3, max_coordinate,
 import random
 import ../support/probes { Probe }
 import ../support/shorthand { numbered, xyz }
+import ../support/spreads { Spread, near_origin, scatter }
 import ./model3 as model
 
 const far = max_coordinate
-
-// How a test's points are spread. Most of these make points repeat, line up or share a plane, and
-// the extremes make them only just fail to.
-type Spread = tight | loose | extremes | anywhere | flat | straight
-
-fn scatter(edit rng: random.Rng, count: Int, spread: Spread) -> List<Point3> {
-  u = near_origin(edit rng, 1)
-  v = near_origin(edit rng, 2)
-  List.filled_by(count, _ => {
-    s = rng.between(-2, 2)
-    t = rng.between(-2, 2)
-    match spread {
-      :tight => near_origin(edit rng, 1)
-      :loose => near_origin(edit rng, 3)
-      :extremes => xyz(extreme(edit rng), extreme(edit rng), extreme(edit rng))
-      :anywhere => near_origin(edit rng, far)
-      :flat => xyz(s * u.x + t * v.x, s * u.y + t * v.y, 1 + s * u.z + t * v.z)
-      :straight => xyz(s * v.x, 1 + s * v.y, s * v.z)
-    }
-  })
-}
-
-fn near_origin(edit rng: random.Rng, limit: Int) -> Point3 {
-  xyz(rng.between(-limit, limit), rng.between(-limit, limit), rng.between(-limit, limit))
-}
-
-fn extreme(edit rng: random.Rng) -> Int { [-far, 1 - far, 0, far - 1, far][rng.below(5)] }
 
 fn cube(side: Int) -> List<Point3> {
   List.filled_by(side * side * side, i => xyz(i / side / side, i / side % side, i % side))

@@ -2,9 +2,10 @@
 // of the package's arithmetic.
 
 import big { Integer }
-import convex { Contact, Encounter, Fraction, Point3, max_coordinate }
+import convex { Contact, Encounter, Fraction, Point3 }
 import random
 import ../support/shorthand { minus, xyz }
+import ../support/spreads { Sampler, Spread }
 
 // Neither list is empty. In 2D, every z is zero.
 pub data Scene {
@@ -15,17 +16,14 @@ pub data Scene {
   is_2d: Bool = false,
 }
 
-// Most of these make corners, edges and faces meet exactly, and the extremes make them only just
-// fail to.
-pub type Spread = tight | loose | extremes | anywhere | flat | straight
-
 pub fn Scene.draw(edit rng: random.Rng, spread: Spread) -> Scene {
-  axes = [near_origin(edit rng, 1), near_origin(edit rng, 2)]
+  // Through the origin, a plane or a line has the offset and the move in it too.
+  sampler = Sampler(edit rng, spread, xyz(0, 0, 0))
   Scene {
-    first: List.filled_by(rng.between(1, 5), _ => draw_point(edit rng, spread, axes)),
-    second: List.filled_by(rng.between(1, 5), _ => draw_point(edit rng, spread, axes)),
-    offset: minus(draw_point(edit rng, spread, axes), draw_point(edit rng, spread, axes)),
-    move: minus(draw_point(edit rng, spread, axes), draw_point(edit rng, spread, axes)),
+    first: List.filled_by(rng.between(1, 5), _ => sampler.draw(edit rng)),
+    second: List.filled_by(rng.between(1, 5), _ => sampler.draw(edit rng)),
+    offset: minus(sampler.draw(edit rng), sampler.draw(edit rng)),
+    move: minus(sampler.draw(edit rng), sampler.draw(edit rng)),
   }
 }
 
@@ -58,27 +56,6 @@ pub fn Scene.variations(self) -> List<Scene> {
 }
 
 fn flattened(point: Point3) -> Point3 { xyz(point.x, point.y, 0) }
-
-fn draw_point(edit rng: random.Rng, spread: Spread, axes: [Point3; 2]) -> Point3 {
-  [u, v] = axes
-  (s, t) = (rng.between(-2, 2), rng.between(-2, 2))
-  match spread {
-    :tight => near_origin(edit rng, 1)
-    :loose => near_origin(edit rng, 3)
-    :extremes => xyz(extreme(edit rng), extreme(edit rng), extreme(edit rng))
-    :anywhere => near_origin(edit rng, max_coordinate)
-    :flat => xyz(s * u.x + t * v.x, s * u.y + t * v.y, s * u.z + t * v.z)
-    :straight => xyz(s * u.x, s * u.y, s * u.z)
-  }
-}
-
-fn near_origin(edit rng: random.Rng, limit: Int) -> Point3 {
-  xyz(rng.between(-limit, limit), rng.between(-limit, limit), rng.between(-limit, limit))
-}
-
-fn extreme(edit rng: random.Rng) -> Int {
-  [-max_coordinate, 1 - max_coordinate, 0, max_coordinate - 1, max_coordinate][rng.below(5)]
-}
 
 fn dot(a: Point3, b: Point3) -> i128 { i128(a.x) * b.x + i128(a.y) * b.y + i128(a.z) * b.z }
 
