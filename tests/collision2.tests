@@ -5,6 +5,7 @@ import convex {
 import random
 import ../support/shorthand { location_of, minus, xy, xyz }
 import ../support/spreads { Spread }
+import ./collision_model as model
 import ./scenes { Scene, describe }
 
 const far = max_coordinate
@@ -79,7 +80,7 @@ test "scattered hulls meet as in the model" (seed: Int) {
     // The last offset puts two of their points together.
     for offset in [scene.offset, up(zero), minus(scene.first[0], scene.second[0])] {
       scene.offset = offset
-      scene.check_contact(contact_in(scene))
+      model.check_contact(scene, contact_in(scene))
     }
   }
 }
@@ -132,7 +133,9 @@ test "a move beyond the limit is refused, and the offset is named first" {
 test "scattered hulls meet on a move as in the model" (seed: Int) {
   var rng = random.new(seed)
   for spread in Spread.all {
-    for scene in Scene.draw_2d(edit rng, spread).variations() { scene.check_sweep(sweep_in(scene)) }
+    for scene in Scene.draw_2d(edit rng, spread).variations() {
+      model.check_sweep(scene, sweep_in(scene))
+    }
   }
 }
 
@@ -234,7 +237,7 @@ test "scattered hulls meet on the same tick as in the model" (seed: Int) {
       (first, second) = (hull2(scene.first.map(down)), hull2(scene.second.map(down)))
       for pace in scene.paces() {
         tick = first.first_tick(second, down(scene.offset), down(pace.velocity), pace.count)
-        scene.check_tick(pace, tick)
+        model.check_tick(scene, pace, tick)
       }
     }
   }

@@ -2,6 +2,7 @@ import convex { Hull3, NegativeCount, Point3, Tagged, TooFar, hull3, max_coordin
 import random
 import ../support/shorthand { location_of, minus, xyz }
 import ../support/spreads { Spread }
+import ./collision_model as model
 import ./scenes { Scene, describe }
 
 const far = max_coordinate
@@ -63,7 +64,7 @@ test "scattered hulls meet as in the model" (seed: Int) {
     // The last offset puts two of their points together.
     for offset in [scene.offset, zero, minus(scene.first[0], scene.second[0])] {
       scene.offset = offset
-      scene.check_contact(first.contact(second, offset))
+      model.check_contact(scene, first.contact(second, offset))
     }
   }
 }
@@ -149,7 +150,10 @@ test "scattered hulls meet on a move as in the model" (seed: Int) {
   var rng = random.new(seed)
   for spread in Spread.all {
     for scene in Scene.draw(edit rng, spread).variations() {
-      scene.check_sweep(hull3(scene.first).sweep(hull3(scene.second), scene.offset, scene.move))
+      model.check_sweep(
+        scene,
+        hull3(scene.first).sweep(hull3(scene.second), scene.offset, scene.move),
+      )
     }
   }
 }
@@ -221,7 +225,11 @@ test "scattered hulls meet on the same tick as in the model" (seed: Int) {
     for scene in Scene.draw(edit rng, spread).variations() {
       (first, second) = (hull3(scene.first), hull3(scene.second))
       for pace in scene.paces() {
-        scene.check_tick(pace, first.first_tick(second, scene.offset, pace.velocity, pace.count))
+        model.check_tick(
+          scene,
+          pace,
+          first.first_tick(second, scene.offset, pace.velocity, pace.count),
+        )
       }
     }
   }
