@@ -63,7 +63,9 @@ pub fn Cone.find_below(self, point: Safe3) -> Int? {
   }
 
   for done, sector in @sectors {
-    invariant every seen in @sectors[..done] { is_within(@tip, @rim, seen.first, seen.last, point) }
+    invariant every seen in @sectors[..done] {
+      is_under_run(@tip, @rim, seen.first, seen.last, point)
+    }
 
     facing = @find_facing(sector, point)
     if @planes[facing].is_below(point) { return facing }
@@ -76,12 +78,13 @@ pub fn Cone.find_below(self, point: Safe3) -> Int? {
 fn Cone.find_facing(self, sector: Sector, point: Safe3) -> Int {
   proved require sector.fits(@tip, @rim)
   claim sector.first <= result <= sector.last
-  claim @planes[result].is_below(point) or is_within(@tip, @rim, sector.first, sector.last, point)
+  claim @planes[result].is_below(point)
+    or is_under_run(@tip, @rim, sector.first, sector.last, point)
 
   Sector { first, last, hub } = sector
   spoke = Plane.through(hub, point, @tip)
   prove every vertex in @rim {
-    turn(@tip, hub, vertex, point) == volume(hub, point, @tip, vertex)
+    orientation(@tip, hub, vertex, point) == volume(hub, point, @tip, vertex)
   }
 
   // A point in the other half of the wheel is highest above one of the ends.

@@ -7,7 +7,7 @@ part proofs/crossing
 import ./difference { Difference, Normal, Spot, Wall, origin, step }
 import ./points { Point3 }
 import ./portal { Course, Flat, Missed, Portal, explains, misses, side }
-import ./proofs/lines { area, is_threaded, turn }
+import ./proofs/lines { area, is_threaded, winding }
 import ./proofs/padding { adds_nothing_to_the_line, is_thickened }
 import ./terms3 { Direction3, along }
 import ./times { Time }
@@ -70,7 +70,7 @@ pub fn find(difference: Difference, course: Course) -> Crossing fails Missed {
 
     Portal { a, b, c } = hit.portal
     backward = Point3 { x: -course.x, y: -course.y, z: -course.z }
-    proof lines.turns_reverse(course, backward, a, b, c)
+    proof lines.windings_reverse(course, backward, a, b, c)
     entry = find_exit(padded, backward, Portal { a: b, b: a, c })
     exit = find_exit(padded, course, hit.portal)
     proof entry_is_an_exit_backward(entry, padded, course, backward)

@@ -6,7 +6,9 @@ part proofs/portal
 
 import ./difference { Difference, Normal, Shift, Spot, Wall, origin, step }
 import ./points { Point3 }
-import ./proofs/lines { along_leftward, area, is_threaded, leftward, turn, turn_flips, turns_flip }
+import ./proofs/lines {
+  along_leftward, area, is_threaded, leftward, winding, winding_flips, windings_flip,
+}
 import ./terms3 { Direction3, along, opposite, zero }
 
 // The direction of a line through the origin.
@@ -33,7 +35,8 @@ pub spec fn misses(difference: Difference, course: Point3, normal: Direction3) -
   along(normal, course) == 0 and difference.bound(normal) < 0
 }
 
-pub spec fn is_flat(difference: Difference, course: Point3, normal: Direction3) -> Bool {
+// Whether the line and the whole difference are in a plane with this normal.
+pub spec fn is_seen_edge_on(difference: Difference, course: Point3, normal: Direction3) -> Bool {
   difference.is_grazed(course, normal) and difference.bound(opposite(normal)) <= 0
 }
 
@@ -51,7 +54,7 @@ pub data Hit { portal: Portal, graze: Normal? }
 // Positive if a point is to the left of an edge, as seen from far along the line.
 pub fn side(course: Course, start: Spot, end: Spot, point: Spot) -> i128 {
   claim result == area(course, start, end, point)
-  claim if point == origin { result == turn(course, start, end) }
+  claim if point == origin { result == winding(course, start, end) }
 
   Normal.across(step(point, start), step(point, end)).reach(course)
 }
@@ -60,7 +63,7 @@ pub fn side(course: Course, start: Spot, end: Spot, point: Spot) -> i128 {
 // outside of. Each pass leaves at most a quarter of the area to search, so there are few of them.
 pub fn find(difference: Difference, course: Course) -> Hit fails Missed | Flat {
   claim if fails Missed { normal } { misses(difference, course, normal.direction()) }
-  claim if fails Flat { normal } { is_flat(difference, course, normal.direction()) }
+  claim if fails Flat { normal } { is_seen_edge_on(difference, course, normal.direction()) }
   claim if succeeds { result.portal.fits(difference, course) }
   claim if succeeds { explains(result.graze, difference, course) }
 
@@ -86,7 +89,7 @@ pub fn find(difference: Difference, course: Course) -> Hit fails Missed | Flat {
 fn first_triangle(difference: Difference, course: Course) -> (Wall, Wall, Wall)
     fails Missed | Flat {
   claim if fails Missed { normal } { misses(difference, course, normal.direction()) }
-  claim if fails Flat { normal } { is_flat(difference, course, normal.direction()) }
+  claim if fails Flat { normal } { is_seen_edge_on(difference, course, normal.direction()) }
   claim if succeeds {
     faces_origin(difference, course, result.0, result.1, result.2)
   }
@@ -99,7 +102,7 @@ fn first_triangle(difference: Difference, course: Course) -> (Wall, Wall, Wall)
   (left, right) = both_walls(difference, left_of(course, a.point, b.point))
   proof along_leftward(course, a.point, b.point, left.point)
   proof along_leftward(course, a.point, b.point, right.point)
-  proof turns_flip(course, a.point, b.point, right.point)
+  proof windings_flip(course, a.point, b.point, right.point)
   lean = side(course, a.point, b.point, origin)
   if lean < 0 or (lean == 0 and left.height() == 0) { (b, a, right) } else { (a, b, left) }
 }

@@ -4,7 +4,7 @@ part of cone
 
 // It's positive if a, b and c go counterclockwise as seen from the tip. So it's negative if c is
 // above the triangle from a to b to the tip.
-spec fn turn(tip: Point3, a: Point3, b: Point3, c: Point3) -> Int { -volume(a, b, tip, c) }
+spec fn orientation(tip: Point3, a: Point3, b: Point3, c: Point3) -> Int { -volume(a, b, tip, c) }
 
 spec fn are_planes_of(planes: [Plane], tip: Point3, rim: [Point3]) -> Bool {
   planes.size == rim.size - 1
@@ -14,10 +14,10 @@ spec fn are_planes_of(planes: [Plane], tip: Point3, rim: [Point3]) -> Bool {
 // Whether the triangles on either side of a vertex of the rim can both be in the sector.
 spec fn is_joint(tip: Point3, rim: [Point3], hub: Point3, first: Int, at: Int) -> Bool {
   0 <= first < at < rim.size - 1
-    and turn(tip, rim[at - 1], rim[at], hub) > 0
-    and turn(tip, rim[at], rim[at + 1], hub) > 0
-    and turn(tip, hub, rim[first], rim[at]) > 0
-    and turn(tip, rim[at - 1], rim[at], rim[at + 1]) >= 0
+    and orientation(tip, rim[at - 1], rim[at], hub) > 0
+    and orientation(tip, rim[at], rim[at + 1], hub) > 0
+    and orientation(tip, hub, rim[first], rim[at]) > 0
+    and orientation(tip, rim[at - 1], rim[at], rim[at + 1]) >= 0
 }
 
 spec fn Sector.fits(self, tip: Point3, rim: [Point3]) -> Bool {
@@ -34,29 +34,38 @@ spec fn cover(sectors: [Sector], count: Int) -> Bool {
 
 // Whether a point is below or on a triangle's plane.
 spec fn is_under(tip: Point3, rim: [Point3], at: Int, point: Point3) -> Bool {
-  0 <= at < rim.size - 1 and turn(tip, rim[at], rim[at + 1], point) >= 0
+  0 <= at < rim.size - 1 and orientation(tip, rim[at], rim[at + 1], point) >= 0
 }
 
-spec fn is_within(tip: Point3, rim: [Point3], first: Int, last: Int, point: Point3) -> Bool {
+// The same, for every triangle from the first to the last.
+spec fn is_under_run(tip: Point3, rim: [Point3], first: Int, last: Int, point: Point3) -> Bool {
   every at in first..=last { is_under(tip, rim, at, point) }
 }
 
-proof fn turn_rotates(tip: Point3, a: Point3, b: Point3, c: Point3) {
-  claim turn(tip, a, b, c) == turn(tip, b, c, a), turn(tip, a, b, c) == turn(tip, c, a, b)
+proof fn orientation_rotates(tip: Point3, a: Point3, b: Point3, c: Point3) {
+  claim orientation(tip, a, b, c) == orientation(tip, b, c, a),
+    orientation(tip, a, b, c) == orientation(tip, c, a, b)
 }
 
-// The Plücker relation, between the turns that four points make about a pivot.
-proof fn turns_balance(tip: Point3, pivot: Point3, a: Point3, b: Point3, c: Point3, d: Point3) {
-  claim turn(tip, pivot, a, c) * turn(tip, pivot, b, d)
-      - turn(tip, pivot, a, b) * turn(tip, pivot, c, d)
-    == turn(tip, pivot, a, d) * turn(tip, pivot, b, c)
+// The Plücker relation, between the orientations that four points have about a pivot.
+proof fn orientations_balance(
+  tip: Point3,
+  pivot: Point3,
+  a: Point3,
+  b: Point3,
+  c: Point3,
+  d: Point3,
+) {
+  claim orientation(tip, pivot, a, c) * orientation(tip, pivot, b, d)
+      - orientation(tip, pivot, a, b) * orientation(tip, pivot, c, d)
+    == orientation(tip, pivot, a, d) * orientation(tip, pivot, b, c)
 
-  turn_is_determinant(tip, pivot, a, b)
-  turn_is_determinant(tip, pivot, a, c)
-  turn_is_determinant(tip, pivot, a, d)
-  turn_is_determinant(tip, pivot, b, c)
-  turn_is_determinant(tip, pivot, b, d)
-  turn_is_determinant(tip, pivot, c, d)
+  orientation_is_determinant(tip, pivot, a, b)
+  orientation_is_determinant(tip, pivot, a, c)
+  orientation_is_determinant(tip, pivot, a, d)
+  orientation_is_determinant(tip, pivot, b, c)
+  orientation_is_determinant(tip, pivot, b, d)
+  orientation_is_determinant(tip, pivot, c, d)
   determinants_balance(ray(pivot, tip), ray(a, tip), ray(b, tip), ray(c, tip), ray(d, tip))
 }
 
@@ -69,8 +78,8 @@ spec fn determinant(a: Direction3, b: Direction3, c: Direction3) -> Int {
   a.x * (b.y * c.z - b.z * c.y) + a.y * (b.z * c.x - b.x * c.z) + a.z * (b.x * c.y - b.y * c.x)
 }
 
-proof fn turn_is_determinant(tip: Point3, a: Point3, b: Point3, c: Point3) {
-  claim turn(tip, a, b, c) == determinant(ray(a, tip), ray(b, tip), ray(c, tip))
+proof fn orientation_is_determinant(tip: Point3, a: Point3, b: Point3, c: Point3) {
+  claim orientation(tip, a, b, c) == determinant(ray(a, tip), ray(b, tip), ray(c, tip))
 }
 
 proof fn determinants_balance(
@@ -86,30 +95,40 @@ proof fn determinants_balance(
 
 // Two triangles meet at b. A point that's under the one on its side of the spoke is under both.
 proof fn across_joint(tip: Point3, hub: Point3, a: Point3, b: Point3, c: Point3, p: Point3) {
-  require turn(tip, a, b, hub) > 0, turn(tip, b, c, hub) > 0, turn(tip, a, b, c) >= 0
-  claim if turn(tip, hub, b, p) <= 0 and turn(tip, a, b, p) >= 0 { turn(tip, b, c, p) >= 0 }
-  claim if turn(tip, hub, b, p) >= 0 and turn(tip, b, c, p) >= 0 { turn(tip, a, b, p) >= 0 }
+  require orientation(tip, a, b, hub) > 0,
+    orientation(tip, b, c, hub) > 0,
+    orientation(tip, a, b, c) >= 0
+  claim if orientation(tip, hub, b, p) <= 0 and orientation(tip, a, b, p) >= 0 {
+    orientation(tip, b, c, p) >= 0
+  }
 
-  turn_rotates(tip, a, b, hub)
-  turn_rotates(tip, a, b, c)
-  turns_balance(tip, b, c, p, hub, a)
+  claim if orientation(tip, hub, b, p) >= 0 and orientation(tip, b, c, p) >= 0 {
+    orientation(tip, a, b, p) >= 0
+  }
+
+  orientation_rotates(tip, a, b, hub)
+  orientation_rotates(tip, a, b, c)
+  orientations_balance(tip, b, c, p, hub, a)
 
   // So the point's side of the spoke says which triangle it's deeper below, compared with the hub.
-  prove turn(tip, a, b, p) * turn(tip, b, c, hub) - turn(tip, b, c, p) * turn(tip, a, b, hub)
-    == turn(tip, a, b, c) * turn(tip, hub, b, p)
+  prove orientation(tip, a, b, p) * orientation(tip, b, c, hub)
+      - orientation(tip, b, c, p) * orientation(tip, a, b, hub)
+    == orientation(tip, a, b, c) * orientation(tip, hub, b, p)
 }
 
 // Within half a turn of the start, the spokes through a and then b pass a point at most once.
 proof fn across_triangle(tip: Point3, hub: Point3, start: Point3, a: Point3, b: Point3, p: Point3) {
-  require turn(tip, hub, start, a) > 0, turn(tip, hub, start, b) > 0, turn(tip, a, b, hub) > 0
+  require orientation(tip, hub, start, a) > 0,
+    orientation(tip, hub, start, b) > 0,
+    orientation(tip, a, b, hub) > 0
 
   spec (side, past_a, past_b) =
-    (turn(tip, hub, start, p), turn(tip, hub, a, p), turn(tip, hub, b, p))
+    (orientation(tip, hub, start, p), orientation(tip, hub, a, p), orientation(tip, hub, b, p))
   claim if side >= 0 { has_no_lower_sign(past_a, past_b) }
   claim if side <= 0 { has_no_lower_sign(past_b, past_a) }
 
-  turn_rotates(tip, a, b, hub)
-  turns_balance(tip, hub, start, a, b, p)
+  orientation_rotates(tip, a, b, hub)
+  orientations_balance(tip, hub, start, a, b, p)
 }
 
 spec fn has_no_lower_sign(x: Int, y: Int) -> Bool { (y < 0 or x >= 0) and (y <= 0 or x > 0) }
@@ -117,10 +136,10 @@ spec fn has_no_lower_sign(x: Int, y: Int) -> Bool { (y < 0 or x >= 0) and (y <= 
 // Going outward from the triangle that faces the point, every spoke is on the same side of it.
 proof fn facing_decides(sector: Sector, tip: Point3, rim: [Point3], p: Point3, facing: Int) {
   require sector.fits(tip, rim), sector.first <= facing <= sector.last
-  require turn(tip, sector.hub, rim[sector.first], p) >= 0
-  require turn(tip, sector.hub, rim[facing], p) >= 0
-  require facing == sector.last or turn(tip, sector.hub, rim[facing + 1], p) <= 0
-  claim if is_under(tip, rim, facing, p) { is_within(tip, rim, sector.first, sector.last, p) }
+  require orientation(tip, sector.hub, rim[sector.first], p) >= 0
+  require orientation(tip, sector.hub, rim[facing], p) >= 0
+  require facing == sector.last or orientation(tip, sector.hub, rim[facing + 1], p) <= 0
+  claim if is_under(tip, rim, facing, p) { is_under_run(tip, rim, sector.first, sector.last, p) }
 
   if is_under(tip, rim, facing, p) {
     under_earlier(sector, tip, rim, p, facing)
@@ -130,8 +149,9 @@ proof fn facing_decides(sector: Sector, tip: Point3, rim: [Point3], p: Point3, f
 
 proof fn under_earlier(sector: Sector, tip: Point3, rim: [Point3], p: Point3, at: Int) {
   require sector.fits(tip, rim), sector.first <= at <= sector.last, is_under(tip, rim, at, p)
-  require turn(tip, sector.hub, rim[sector.first], p) >= 0, turn(tip, sector.hub, rim[at], p) >= 0
-  claim is_within(tip, rim, sector.first, at, p)
+  require orientation(tip, sector.hub, rim[sector.first], p) >= 0,
+    orientation(tip, sector.hub, rim[at], p) >= 0
+  claim is_under_run(tip, rim, sector.first, at, p)
   decreases at
 
   if at == sector.first { return }
@@ -145,9 +165,9 @@ proof fn under_earlier(sector: Sector, tip: Point3, rim: [Point3], p: Point3, at
 
 proof fn under_later(sector: Sector, tip: Point3, rim: [Point3], p: Point3, at: Int) {
   require sector.fits(tip, rim), sector.first <= at <= sector.last, is_under(tip, rim, at, p)
-  require turn(tip, sector.hub, rim[sector.first], p) >= 0
-  require at == sector.last or turn(tip, sector.hub, rim[at + 1], p) <= 0
-  claim is_within(tip, rim, at, sector.last, p)
+  require orientation(tip, sector.hub, rim[sector.first], p) >= 0
+  require at == sector.last or orientation(tip, sector.hub, rim[at + 1], p) <= 0
+  claim is_under_run(tip, rim, at, sector.last, p)
   decreases sector.last - at
 
   if at == sector.last { return }
@@ -163,11 +183,11 @@ proof fn under_later(sector: Sector, tip: Point3, rim: [Point3], p: Point3, at: 
 // that's opposite the point, and the last for those after it.
 proof fn ends_decide(sector: Sector, tip: Point3, rim: [Point3], p: Point3, from: Int) {
   require sector.fits(tip, rim), sector.first <= from <= sector.last
-  require turn(tip, sector.hub, rim[sector.first], p) <= 0
+  require orientation(tip, sector.hub, rim[sector.first], p) <= 0
   claim if is_under(tip, rim, sector.last, p)
       and (is_under(tip, rim, from, p)
-        or (from > sector.first and turn(tip, sector.hub, rim[from], p) >= 0)) {
-    is_within(tip, rim, from, sector.last, p)
+        or (from > sector.first and orientation(tip, sector.hub, rim[from], p) >= 0)) {
+    is_under_run(tip, rim, from, sector.last, p)
   }
 
   decreases sector.last - from

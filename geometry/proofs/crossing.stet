@@ -17,7 +17,7 @@ proof fn thickened_stands_in(
   normal: Direction3,
 ) {
   require stands_in_for(thin, real, course)
-  require portal.is_flat(thin, course, normal), is_thickened(thick, thin, normal)
+  require portal.is_seen_edge_on(thin, course, normal), is_thickened(thick, thin, normal)
   claim stands_in_for(thick, real, course)
 
   prove every time: Time {
@@ -57,7 +57,7 @@ proof fn portal_is_held(difference: Difference, m: Point3, a: Point3, b: Point3,
 }
 
 spec fn nudged(m: Point3, a: Point3, b: Point3, first: Portal) -> Int {
-  if turn(m, a, b) != 0 { return turn(m, a, b) }
+  if winding(m, a, b) != 0 { return winding(m, a, b) }
   if area(m, a, b, first.a) != 0 { return area(m, a, b, first.a) }
   if area(m, a, b, first.b) != 0 { return area(m, a, b, first.b) }
   area(m, a, b, first.c)

@@ -4,34 +4,36 @@ import ../points { Point3 }
 import ../terms3 { Direction3, along, cross, direction_of, zero }
 import ./space
 
-// Positive if the origin is to the left of the edge from a to b. In a triangle, it's the weight
-// that the third corner has in the point where the line goes through.
-pub spec fn turn(m: Point3, a: Point3, b: Point3) -> Int {
+// Positive if the edge from a to b winds counterclockwise about the line, so that the origin is to
+// its left. In a triangle, it's the third corner's weight in the point where the line goes through.
+pub spec fn winding(m: Point3, a: Point3, b: Point3) -> Int {
   opaque
   m.x * (a.y * b.z - a.z * b.y) + m.y * (a.z * b.x - a.x * b.z) + m.z * (a.x * b.y - a.y * b.x)
 }
 
 // Positive if a, b and c go counterclockwise.
 pub spec fn area(m: Point3, a: Point3, b: Point3, c: Point3) -> Int {
-  turn(m, a, b) + turn(m, b, c) + turn(m, c, a)
+  winding(m, a, b) + winding(m, b, c) + winding(m, c, a)
 }
 
 // Whether a, b and c go counterclockwise, with the line through or between them.
 pub spec fn is_threaded(m: Point3, a: Point3, b: Point3, c: Point3) -> Bool {
-  turn(m, a, b) >= 0 and turn(m, b, c) >= 0 and turn(m, c, a) >= 0 and area(m, a, b, c) > 0
+  winding(m, a, b) >= 0 and winding(m, b, c) >= 0 and winding(m, c, a) >= 0 and area(m, a, b, c) > 0
 }
 
-pub proof fn turn_flips(m: Point3, a: Point3, b: Point3) { claim turn(m, b, a) == -turn(m, a, b) }
-
-pub proof fn turns_flip(m: Point3, a: Point3, b: Point3, c: Point3) {
-  claim turn(m, b, a) == -turn(m, a, b), turn(m, c, b) == -turn(m, b, c)
-  claim turn(m, a, c) == -turn(m, c, a)
+pub proof fn winding_flips(m: Point3, a: Point3, b: Point3) {
+  claim winding(m, b, a) == -winding(m, a, b)
 }
 
-pub proof fn turns_reverse(m: Point3, back: Point3, a: Point3, b: Point3, c: Point3) {
+pub proof fn windings_flip(m: Point3, a: Point3, b: Point3, c: Point3) {
+  claim winding(m, b, a) == -winding(m, a, b), winding(m, c, b) == -winding(m, b, c)
+  claim winding(m, a, c) == -winding(m, c, a)
+}
+
+pub proof fn windings_reverse(m: Point3, back: Point3, a: Point3, b: Point3, c: Point3) {
   require back.x == -m.x, back.y == -m.y, back.z == -m.z
-  claim turn(back, b, a) == turn(m, a, b), turn(back, c, b) == turn(m, b, c)
-  claim turn(back, a, c) == turn(m, c, a)
+  claim winding(back, b, a) == winding(m, a, b), winding(back, c, b) == winding(m, b, c)
+  claim winding(back, a, c) == winding(m, c, a)
 }
 
 // The direction that's at right angles to the line, and points to the left of an edge.
@@ -46,8 +48,8 @@ pub spec fn leftward(m: Point3, a: Point3, b: Point3) -> Direction3 {
 
 pub proof fn along_leftward(m: Point3, a: Point3, b: Point3, p: Point3) {
   claim along(leftward(m, a, b), m) == 0
-  claim along(leftward(m, a, b), p) == area(m, a, b, p) - turn(m, a, b)
-  claim along(leftward(m, a, b), a) == -turn(m, a, b)
+  claim along(leftward(m, a, b), p) == area(m, a, b, p) - winding(m, a, b)
+  claim along(leftward(m, a, b), a) == -winding(m, a, b)
 }
 
 // Points that some direction across the line tells apart have different shadows.
@@ -64,7 +66,9 @@ pub proof fn edge_has_a_left(m: Point3, a: Point3, b: Point3, d: Direction3) {
 
 // The weighted corners add up to a point of the line.
 pub proof fn balance(d: Direction3, m: Point3, a: Point3, b: Point3, c: Point3) {
-  claim turn(m, b, c) * along(d, a) + turn(m, c, a) * along(d, b) + turn(m, a, b) * along(d, c)
+  claim winding(m, b, c) * along(d, a)
+      + winding(m, c, a) * along(d, b)
+      + winding(m, a, b) * along(d, c)
     == along(cross(a, b, c), a) * along(d, m)
   claim along(cross(a, b, c), m) == area(m, a, b, c)
 }
@@ -80,7 +84,7 @@ pub proof fn within_triangle(d: Direction3, m: Point3, a: Point3, b: Point3, c: 
 // The line doesn't go through a corner that's ahead of it in some direction.
 pub proof fn misses_corner(d: Direction3, m: Point3, a: Point3, b: Point3, c: Point3) {
   require is_threaded(m, a, b, c), along(d, m) == 0, along(d, a) > 0
-  claim turn(m, a, b) > 0 or turn(m, c, a) > 0
+  claim winding(m, a, b) > 0 or winding(m, c, a) > 0
 
   balance(d, m, a, b, c)
 }
@@ -88,26 +92,29 @@ pub proof fn misses_corner(d: Direction3, m: Point3, a: Point3, b: Point3, c: Po
 // The line may be on the edge from a to b, but there's a point beyond that. So in every direction
 // across the line, one of the four is ahead of it.
 pub proof fn is_hemmed_in(d: Direction3, m: Point3, a: Point3, b: Point3, c: Point3, p: Point3) {
-  require turn(m, a, b) >= 0, turn(m, b, c) > 0, turn(m, c, a) > 0, along(leftward(m, b, a), p) > 0
+  require winding(m, a, b) >= 0,
+    winding(m, b, c) > 0,
+    winding(m, c, a) > 0,
+    along(leftward(m, b, a), p) > 0
   require d != zero(), along(d, m) == 0
   claim along(d, a) > 0 or along(d, b) > 0 or along(d, c) > 0 or along(d, p) > 0
 
   if along(d, a) > 0 or along(d, b) > 0 or along(d, c) > 0 or along(d, p) > 0 { return }
   balance(d, m, a, b, c)
   none_is_negative(
-    turn(m, b, c),
+    winding(m, b, c),
     along(d, a),
-    turn(m, c, a),
+    winding(m, c, a),
     along(d, b),
-    turn(m, a, b),
+    winding(m, a, b),
     along(d, c),
   )
 
   balance(d, m, a, c, p)
   balance(d, m, b, c, p)
   along_leftward(m, b, a, p)
-  turn_flips(m, a, p)
-  (beyond, width) = (along(leftward(m, b, a), p), turn(m, b, c) + turn(m, c, a))
+  winding_flips(m, a, p)
+  (beyond, width) = (along(leftward(m, b, a), p), winding(m, b, c) + winding(m, c, a))
   prove beyond * along(d, c) + width * along(d, p) == 0
 
   space.level_is_parallel(d, a, b, c)

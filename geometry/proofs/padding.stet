@@ -2,43 +2,44 @@
 
 import ../difference { Difference, padded }
 import ../points { Point3 }
-import ../portal { is_flat }
+import ../portal { is_seen_edge_on }
 import ../terms3 { Direction3, along, extent, opposite }
 import ../times { Time }
 
-spec fn mix(j: Int, u: Direction3, k: Int, v: Direction3) -> Direction3 {
+spec fn weighted_sum(j: Int, u: Direction3, k: Int, v: Direction3) -> Direction3 {
   Direction3 { x: j * u.x + k * v.x, y: j * u.y + k * v.y, z: j * u.z + k * v.z }
 }
 
-proof fn along_mix(j: Int, u: Direction3, k: Int, v: Direction3, point: Point3) {
-  claim along(mix(j, u, k, v), point) == j * along(u, point) + k * along(v, point)
+proof fn along_sum(j: Int, u: Direction3, k: Int, v: Direction3, point: Point3) {
+  claim along(weighted_sum(j, u, k, v), point) == j * along(u, point) + k * along(v, point)
 }
 
-proof fn extent_of_mix(points: [Point3], j: Int, u: Direction3, k: Int, v: Direction3) {
+proof fn extent_of_sum(points: [Point3], j: Int, u: Direction3, k: Int, v: Direction3) {
   require points.size > 0, j >= 0, k >= 0
-  claim extent(points, mix(j, u, k, v)) <= j * extent(points, u) + k * extent(points, v)
+  claim extent(points, weighted_sum(j, u, k, v)) <= j * extent(points, u) + k * extent(points, v)
 
   prove every point in points {
-    along(mix(j, u, k, v), point) <= j * extent(points, u) + k * extent(points, v)
+    along(weighted_sum(j, u, k, v), point) <= j * extent(points, u) + k * extent(points, v)
   }
 }
 
-proof fn padding_of_mix(padding: Int, j: Int, u: Int, k: Int, v: Int) {
+proof fn padding_of_sum(padding: Int, j: Int, u: Int, k: Int, v: Int) {
   require j >= 0, k >= 0
   claim padded(padding, j * u + k * v) <= j * padded(padding, u) + k * padded(padding, v)
 }
 
-proof fn bound_of_mix(difference: Difference, j: Int, u: Direction3, k: Int, v: Direction3) {
+proof fn bound_of_sum(difference: Difference, j: Int, u: Direction3, k: Int, v: Direction3) {
   require j >= 0, k >= 0
-  claim difference.bound(mix(j, u, k, v)) <= j * difference.bound(u) + k * difference.bound(v)
+  claim difference.bound(weighted_sum(j, u, k, v))
+    <= j * difference.bound(u) + k * difference.bound(v)
 
-  extent_of_mix(difference.first, j, u, k, v)
-  extent_of_mix(difference.second, j, opposite(u), k, opposite(v))
-  prove opposite(mix(j, u, k, v)) == mix(j, opposite(u), k, opposite(v))
-  along_mix(j, u, k, v, difference.offset)
-  padding_of_mix(difference.padding.x, j, u.x, k, v.x)
-  padding_of_mix(difference.padding.y, j, u.y, k, v.y)
-  padding_of_mix(difference.padding.z, j, u.z, k, v.z)
+  extent_of_sum(difference.first, j, u, k, v)
+  extent_of_sum(difference.second, j, opposite(u), k, opposite(v))
+  prove opposite(weighted_sum(j, u, k, v)) == weighted_sum(j, opposite(u), k, opposite(v))
+  along_sum(j, u, k, v, difference.offset)
+  padding_of_sum(difference.padding.x, j, u.x, k, v.x)
+  padding_of_sum(difference.padding.y, j, u.y, k, v.y)
+  padding_of_sum(difference.padding.z, j, u.z, k, v.z)
 }
 
 // The part of a direction along the first axis that a normal isn't at right angles to.
@@ -63,7 +64,7 @@ pub proof fn adds_nothing_to_the_line(
   normal: Direction3,
   time: Time,
 ) {
-  require is_flat(thin, course, normal), is_thickened(thick, thin, normal)
+  require is_seen_edge_on(thin, course, normal), is_thickened(thick, thin, normal)
   require time.denominator > 0, thick.holds(course, time)
   claim thin.holds(course, time)
 
@@ -73,10 +74,10 @@ pub proof fn adds_nothing_to_the_line(
     (own, its) = (part_across(normal, normal), part_across(d, normal))
     against = if (own > 0) == (its > 0) { opposite(normal) } else { normal }
     (j, k) = (max(own, -own), max(its, -its))
-    tilted = mix(j, d, k, against)
+    tilted = weighted_sum(j, d, k, against)
     prove part_across(tilted, normal) == 0
-    bound_of_mix(thin, j, d, k, against)
-    along_mix(j, d, k, against, course)
+    bound_of_sum(thin, j, d, k, against)
+    along_sum(j, d, k, against, course)
     prove time.numerator * along(tilted, course) <= time.denominator * thick.bound(tilted)
     cancel(time, j, along(d, course), thin.bound(d), thick.bound(tilted))
   }

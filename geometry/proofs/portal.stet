@@ -15,7 +15,7 @@ spec fn faces_origin(difference: Difference, m: Point3, a: Wall, b: Wall, c: Wal
   is_beside(difference, m, a)
     and is_beside(difference, m, b)
     and is_beside(difference, m, c)
-    and turn(m, a.point, b.point) >= 0
+    and winding(m, a.point, b.point) >= 0
     and area(m, a.point, b.point, c.point) > 0
 }
 
@@ -57,9 +57,9 @@ proof fn walls_hem_in(difference: Difference, m: Point3, walls: [Wall; 6]) {
   prove every d: Direction3 {
     if d != zero() and along(d, m) == 0 { difference.bound(d) > 0 }
   } by {
-    if turn(m, b, c) == 0 {
+    if winding(m, b, c) == 0 {
       lines.is_hemmed_in(d, m, b, c, a, walls[4].point)
-    } else if turn(m, c, a) == 0 {
+    } else if winding(m, c, a) == 0 {
       lines.is_hemmed_in(d, m, c, a, b, walls[5].point)
     } else {
       lines.is_hemmed_in(d, m, a, b, c, walls[3].point)

@@ -64,25 +64,37 @@ spec fn View.lower(self, d: Direction3) -> Direction2 {
   if @is_mirrored { Direction2 { x: v, y: u } } else { Direction2 { x: u, y: v } }
 }
 
-spec fn mix(a: Int, d: Direction3, b: Int, n: Direction3) -> Direction3 {
+// A multiple of a direction, less a multiple of a normal.
+spec fn less_normal(a: Int, d: Direction3, b: Int, n: Direction3) -> Direction3 {
   opaque
   Direction3 { x: a * d.x - b * n.x, y: a * d.y - b * n.y, z: a * d.z - b * n.z }
 }
 
-// Adding some of the normal to a direction keeps the order of a plane's points.
-proof fn mix_keeps_order(a: Int, d: Direction3, b: Int, n: Direction3, p: Point3, q: Point3) {
+// Taking some of the normal from a direction keeps the order of a plane's points.
+proof fn less_normal_keeps_order(
+  a: Int,
+  d: Direction3,
+  b: Int,
+  n: Direction3,
+  p: Point3,
+  q: Point3,
+) {
   require a > 0, along(n, p) == along(n, q), along(d, p) < along(d, q)
-  claim along(mix(a, d, b, n), p) < along(mix(a, d, b, n), q)
+  claim along(less_normal(a, d, b, n), p) < along(less_normal(a, d, b, n), q)
 
   // The normal's share is the same for both.
-  prove along(mix(a, d, b, n), q) - along(mix(a, d, b, n), p)
+  prove along(less_normal(a, d, b, n), q) - along(less_normal(a, d, b, n), p)
     == a * (along(d, q) - along(d, p)) - b * (along(n, q) - along(n, p))
 }
 
 // Takes away enough of the normal to leave no depth.
 spec fn View.without_depth(self, d: Direction3) -> Direction3 {
   scale = @depth(@normal)
-  if scale > 0 { mix(scale, d, @depth(d), @normal) } else { mix(-scale, d, -@depth(d), @normal) }
+  if scale > 0 {
+    less_normal(scale, d, @depth(d), @normal)
+  } else {
+    less_normal(-scale, d, -@depth(d), @normal)
+  }
 }
 
 spec fn View.flatten(self, d: Direction3) -> Direction2 { @lower(@without_depth(d)) }
@@ -95,9 +107,9 @@ proof fn flatten_keeps_order(view: View, d: Direction3, p: Point3, q: Point3) {
   // Go from the direction to one with no depth, and from that to the shadow.
   scale = view.depth(view.normal)
   if scale > 0 {
-    mix_keeps_order(scale, d, view.depth(d), view.normal, p, q)
+    less_normal_keeps_order(scale, d, view.depth(d), view.normal, p, q)
   } else {
-    mix_keeps_order(-scale, d, -view.depth(d), view.normal, p, q)
+    less_normal_keeps_order(-scale, d, -view.depth(d), view.normal, p, q)
   }
 
   lifting_undoes_flattening(view, d)
