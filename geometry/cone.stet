@@ -39,10 +39,10 @@ pub fn Cone.new(tip: Safe3, take rim: List<Safe3>, hubs: [Safe3]) -> Cone {
     opening = Plane.through(hub, rim[first], tip)
     var last = first
     while last + 1 < planes.size
-        and planes[last].is_above(hub)
-        and planes[last + 1].is_above(hub)
-        and opening.is_above(rim[last + 1])
-        and not planes[last].is_below(rim[last + 2]) {
+        and hub.is_below(planes[last])
+        and hub.is_below(planes[last + 1])
+        and rim[last + 1].is_below(opening)
+        and not rim[last + 2].is_above(planes[last]) {
       invariant Sector { first, last, hub }.fits(tip, rim)
 
       last += 1
@@ -55,11 +55,11 @@ pub fn Cone.new(tip: Safe3, take rim: List<Safe3>, hubs: [Safe3]) -> Cone {
   Cone { tip, rim, planes, sectors }
 }
 
-// Returns the position of a triangle that's below the point, if there is one.
-pub fn Cone.find_below(self, point: Safe3) -> Int? {
-  claim if result is some(found) { 0 <= found < @planes.size and @planes[found].is_below(point) }
+// Returns the position of a triangle that the point is above, if there is one.
+pub fn Cone.find_visible(self, point: Safe3) -> Int? {
+  claim if result is some(found) { 0 <= found < @planes.size and point.is_above(@planes[found]) }
   claim if result is none {
-    every plane in @planes { not plane.is_below(point) }
+    every plane in @planes { not point.is_above(plane) }
   }
 
   for done, sector in @sectors {
@@ -68,7 +68,7 @@ pub fn Cone.find_below(self, point: Safe3) -> Int? {
     }
 
     facing = @find_facing(sector, point)
-    if @planes[facing].is_below(point) { return facing }
+    if point.is_above(@planes[facing]) { return facing }
   }
 
   none
@@ -78,7 +78,7 @@ pub fn Cone.find_below(self, point: Safe3) -> Int? {
 fn Cone.find_facing(self, sector: Sector, point: Safe3) -> Int {
   proved require sector.fits(@tip, @rim)
   claim sector.first <= result <= sector.last
-  claim @planes[result].is_below(point)
+  claim point.is_above(@planes[result])
     or is_under_run(@tip, @rim, sector.first, sector.last, point)
 
   Sector { first, last, hub } = sector
@@ -88,12 +88,12 @@ fn Cone.find_facing(self, sector: Sector, point: Safe3) -> Int {
   }
 
   // A point in the other half of the wheel is highest above one of the ends.
-  if spoke.is_above(@rim[first]) {
+  if @rim[first].is_below(spoke) {
     proof ends_decide(sector, @tip, @rim, point, first)
-    return if @planes[first].is_below(point) { first } else { last }
+    return if point.is_above(@planes[first]) { first } else { last }
   }
 
-  facing = first + (last - first).partition_point(step => spoke.is_below(@rim[first + step + 1]))
+  facing = first + (last - first).partition_point(step => @rim[first + step + 1].is_above(spoke))
   proof facing_decides(sector, @tip, @rim, point, facing)
   facing
 }

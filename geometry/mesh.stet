@@ -119,7 +119,7 @@ fn Builder.remove_visible(edit self, first: Int, apex: Safe3) {
     neighbors = @triangles[triangle].neighbors
     for side, neighbor in neighbors {
       if @triangles[neighbor].is_removed { continue }
-      if @triangles[neighbor].plane.is_below(apex) {
+      if apex.is_above(@triangles[neighbor].plane) {
         @remove(neighbor)
       } else {
         @horizon.push(HorizonEdge { start: vertices[side], end: vertices[next(side)], neighbor })
@@ -209,15 +209,15 @@ fn Builder.assign(edit self, site: Site, searchable: Cone?) {
   // However many triangles are fresh, a point that's above one of them is kept.
   claim (any triangle in @fresh {
     @triangles.get(triangle) is some(owner) and owner.outside.has(site)
-  }) or every triangle in @fresh { not @triangles[triangle].plane.is_below(site.point) }
+  }) or every triangle in @fresh { not site.point.is_above(@triangles[triangle].plane) }
 
   if searchable is some(fresh) {
-    if fresh.find_below(site.point) is some(at) { @triangles[@fresh[at]].outside.push(site) }
+    if fresh.find_visible(site.point) is some(at) { @triangles[@fresh[at]].outside.push(site) }
     return
   }
 
   for triangle in @fresh {
-    if @triangles[triangle].plane.is_below(site.point) {
+    if site.point.is_above(@triangles[triangle].plane) {
       @triangles[triangle].outside.push(site)
       return
     }

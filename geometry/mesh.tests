@@ -15,7 +15,7 @@ fn check_mesh(points: [Safe3]) {
     used.extend(triangle.vertices)
     [p, q, r] = triangle.vertices.map(vertex => mesh.vertices[vertex].point) else never
     expect not are_in_line(p, q, r) and triangle.plane == Plane.through(p, q, r)
-    expect triangle.outside.is_empty() and not points.any(point => triangle.plane.is_below(point))
+    expect triangle.outside.is_empty() and not points.any(point => point.is_above(triangle.plane))
     for side in 0..3 {
       neighbor = mesh.triangles[triangle.neighbors[side]]
       back = neighbor.side_from(triangle.vertices[next(side)])
@@ -41,8 +41,8 @@ test "the search of a cone finds a triangle that a point is above, if there's on
   Mesh { vertices, triangles } = wrap(points, [a, b, c, d])
 
   // The apex is above the whole floor, and may also be above some triangles of the underside.
-  apex = xyz(rng.between(-9, 50), rng.between(-9, 1600), rng.between(1, 9))
-  first = triangles.find_where(each => not each.is_removed and each.plane.is_below(apex)) else never
+  apex: Safe3 = xyz(rng.between(-9, 50), rng.between(-9, 1600), rng.between(1, 9))
+  first = triangles.find_where(each => not each.is_removed and apex.is_above(each.plane)) else never
   var builder = Builder { points: proof_only(points + [apex]), vertices, triangles }
   builder.remove_visible(first, apex)
   builder.add_cone(Site { point: apex, index: points.size })

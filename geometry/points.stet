@@ -94,18 +94,21 @@ internal fn Plane.through(a: Safe3, b: Safe3, c: Safe3) -> Plane {
   Plane { normal, offset: reach3(normal, a) }
 }
 
-internal fn Plane.is_below(self, point: Safe3) -> Bool {
-  claim result == (along(direction_of(@normal), point) > @offset)
+// Whether the point is strictly on the side of a plane that its normal points to.
+internal fn Safe3.is_above(self, plane: Plane) -> Bool {
+  claim result == (along(direction_of(plane.normal), self) > plane.offset)
 
-  reach3(@normal, point) > @offset
+  reach3(plane.normal, self) > plane.offset
 }
 
-internal fn Plane.is_above(self, point: Safe3) -> Bool {
-  claim result == (along(direction_of(@normal), point) < @offset)
+// Whether the point is strictly on the other side. One that's in the plane is on neither.
+internal fn Safe3.is_below(self, plane: Plane) -> Bool {
+  claim result == (along(direction_of(plane.normal), self) < plane.offset)
 
-  reach3(@normal, point) < @offset
+  reach3(plane.normal, self) < plane.offset
 }
 
+// Whether a point is in the plane.
 internal fn Plane.holds(self, point: Safe3) -> Bool {
   claim result == (along(direction_of(@normal), point) == @offset)
 

@@ -30,7 +30,10 @@ test "the longest direction doesn't overflow" {
 
 test "a plane knows which side a point is on" {
   plane = Plane.through(xyz(far, 0, 0), xyz(0, far, 0), xyz(0, 0, far))
-  expect plane.is_below(xyz(far, 0, 1)) and not plane.holds(xyz(far, 0, 1))
-  expect not plane.is_below(xyz(far, -1, 1)) and plane.holds(xyz(far, -1, 1))
-  expect not plane.is_below(xyz(far, -1, 0)) and not plane.holds(xyz(far, -1, 0))
+  over: Safe3 = xyz(far, 0, 1)
+  on: Safe3 = xyz(far, -1, 1)
+  under: Safe3 = xyz(far, -1, 0)
+  expect over.is_above(plane) and not plane.holds(over) and not over.is_below(plane)
+  expect not on.is_above(plane) and plane.holds(on) and not on.is_below(plane)
+  expect not under.is_above(plane) and not plane.holds(under) and under.is_below(plane)
 }

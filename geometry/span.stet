@@ -55,7 +55,7 @@ pub fn of(points: [Safe3]) -> Span {
   d = find_farthest(points, point => (reach3(base.normal, point) - base.offset).abs()) else never
   if base.holds(points[d]) { return :plane(a, b, c) }
   proof space.volume_flips(points[a], points[b], points[c], points[d])
-  if base.is_below(points[d]) { :space(a, c, b, d) } else { :space(a, b, c, d) }
+  if points[d].is_above(base) { :space(a, c, b, d) } else { :space(a, b, c, d) }
 }
 
 // A rough measure, but one that's zero only on the line.

@@ -380,7 +380,7 @@ pub fn locate(corners: [Safe3], faces: [Face], point: Safe3) -> Location {
 }
 
 fn locate_in_solid(faces: [Face], point: Safe3) -> Location {
-  claim (result == :outside) == faces.any(face => face.plane.is_below(point))
+  claim (result == :outside) == faces.any(face => point.is_above(face.plane))
   claim (result == :inside)
     == every face in faces { reach3(face.plane.normal, point) < face.plane.offset }
 
