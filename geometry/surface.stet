@@ -3,19 +3,18 @@
 
 part proofs/surface
 
-import ./mesh { Mesh, Site, are_sites_of }
-import ./outline
+import ./mesh { Mesh, are_sites_of }
+import ./ordering
 import ./patches
 import ./points {
-  Location, Plane, Point2, Point3, Safe2, Safe3, are_in_line, is_first, normal_of, pick, reach3,
-  turn,
+  Location, Plane, Point3, Safe3, are_in_line, is_first, normal_of, pick, reach3, turn,
 }
-import ./proofs/plane
-import ./proofs/shadows { View }
+import ./polygon { shadow }
+import ./proofs/shadows { front_view }
 import ./proofs/space
 import ./span
 import ./terms2
-import ./terms3 { along, direction_of, encloses, is_ascending, is_flat, is_hull_of, volume, zero }
+import ./terms3 { along, encloses, is_ascending, is_flat, is_hull_of, volume }
 
 // A convex polygon on the surface of a hull.
 pub data Face {
@@ -65,6 +64,13 @@ pub spec fn Surface.fits(self, points: [Point3]) -> Bool {
     and every face in @faces { face.fits(pick(points, @corners)) }
 }
 
+// The points around one of the faces.
+pub spec fn Surface.ring(self, points: [Point3], face: Int) -> [Point3] {
+  require @fits(points), 0 <= face < @faces.size
+
+  pick(pick(points, @corners), @faces[face].corners)
+}
+
 // Whether the corners are those of the points' convex hull, in order, each the first of its kind.
 pub spec fn Surface.wraps(self, points: [Point3]) -> Bool {
   (every index in @corners { is_first(points, index) })
@@ -86,7 +92,7 @@ pub fn of(points: [Safe3]) -> Surface {
     :nothing => Surface { corners: [], faces: [] }
     :point(a) => Surface { corners: [a], faces: [] }
     :line(a, b) => Surface { corners: [a, b], faces: [] }
-    :plane(a, b, c) => of_polygon(points, normal_of(points[a], points[b], points[c]))
+    :plane(a, b, c) => polygon.wrap(points, normal_of(points[a], points[b], points[c]))
     :space(a, b, c, d) => of_solid(points, [a, b, c, d])
   }
 
@@ -123,172 +129,11 @@ fn of_solid(points: [Safe3], seed: [Int; 4]) -> Surface {
   surface
 }
 
-// A flat polygon has two faces, back to back.
-fn of_polygon(points: [Safe3], normal: Point3) -> Surface {
-  proved require points.size > 0, front_view(normal).is_level(points, points[0])
-  claim result.fits(points), result.faces.size == 2, result.wraps(points)
-  claim result.faces[0].is_rim_of(pick(points, result.corners))
-
-  seen = points.map(point => shadow(point, normal))
-  indexes = outline.corner_indexes(seen)
-  sites = indexes.map(index => Site { point: points[index], index })
-  front = List.filled_by(indexes.size, vertex => vertex)
-  spec ring = pick(points, indexes)
-  prove pick(ring, front) == ring, pick(ring, front.reversed()) == ring.reversed()
-  surface = of_rings(sites, [front, front.reversed()], proof_only(points))
-
-  prove seen == front_view(normal).show_all(points)
-  prove pick(seen, indexes) == front_view(normal).show_all(ring)
-  prove points_at(sites) == ring
-
-  // Each corner came from a site, and so from the outline.
-  prove every index in surface.corners { indexes.has(index) }
-
-  // Points with different shadows are different, so the corners were sorted with no ties.
-  prove are_distinct(ring)
-
-  // The faces were sorted, so the first may be either the front or the back.
-  prove is_rotation(surface.ring(points, 0), ring)
-    or is_rotation(surface.ring(points, 0), ring.reversed())
-  proof polygon_wraps(surface, front_view(normal), indexes, points)
-  proof polygon_has_rim(surface, front_view(normal), indexes, points)
-  surface
-}
-
-// Drops a coordinate, along an axis that crosses the plane with this normal. The points of that
-// plane stay distinct, and keep their outline.
-fn shadow(point: Safe3, normal: Point3) -> Safe2 {
-  claim result == front_view(normal).show(point)
-
-  if normal.z != 0 { return Point2 { x: point.x, y: point.y } }
-  if normal.y != 0 { return Point2 { x: point.x, y: point.z } }
-  Point2 { x: point.y, y: point.z }
-}
-
 fn of_mesh(mesh: Mesh, points: ProofOnly<[Safe3]>) -> Surface {
   proved require are_sites_of(mesh.vertices, points)
   claim result.fits(points)
 
-  of_rings(mesh.vertices, patches.rings_of(mesh), points)
-}
-
-// Each ring lists the vertices at one face's corners. A vertex that's in none is left out.
-fn of_rings(vertices: [Site], take rings: List<List<Int>>, points: ProofOnly<[Safe3]>) -> Surface {
-  proved require are_sites_of(vertices, points)
-  claim result.fits(points), result.faces.size == old rings.size
-  claim every index in result.corners {
-    any site in vertices { site.index == index }
-  }
-
-  claim if are_distinct(points_at(vertices)) { is_ascending(pick(points, result.corners)) }
-  claim every ring in old rings { are_below(ring, vertices.size) }
-  claim every at in 0..result.faces.size {
-    any ring in old rings {
-      is_rotation(result.ring(points, at), pick(points_at(vertices), ring))
-    }
-  }
-
-  corners = sorted_corners(vertices, rings)
-  var ranks = List.filled(vertices.size, 0)
-  for rank, vertex in corners {
-    invariant ranks.size == vertices.size
-    invariant every seen in corners[..rank] {
-      0 <= ranks[seen] < rank and corners[ranks[seen]] == seen
-    }
-
-    ranks[vertex] = rank
-  }
-
-  sites = corners.map(vertex => vertices[vertex])
-  for at, edit ring in rings {
-    invariant rings.size == old rings.size
-    invariant every i in 0..at { is_rotation(rings[i], pick(ranks, (old rings)[i])) }
-    invariant every i in at..rings.size { rings[i] == (old rings)[i] }
-
-    renumber(edit ring, ranks)
-  }
-
-  prove every ring in rings { are_below(ring, sites.size) }
-
-  prove every at in 0..rings.size {
-    is_rotation(pick(points_at(sites), rings[at]), pick(points_at(vertices), (old rings)[at]))
-  } by {
-    prove pick(points_at(sites), pick(ranks, (old rings)[at]))
-      == pick(points_at(vertices), (old rings)[at])
-    picking_keeps_rotation(points_at(sites), rings[at], pick(ranks, (old rings)[at]))
-  }
-
-  rings.sort()
-  prove every turned in rings {
-    any ring in old rings {
-      is_rotation(pick(points_at(sites), turned), pick(points_at(vertices), ring))
-    }
-  }
-
-  indexes = sites.map(site => site.index)
-  prove pick(points, indexes) == points_at(sites)
-  Surface { corners: indexes, faces: faces_of(rings, sites) }
-}
-
-// Returns the vertices that are in some ring, in the order of their points.
-fn sorted_corners(vertices: [Site], rings: [List<Int>]) -> List<Int> {
-  claim are_below(result, vertices.size), are_distinct(result)
-  claim every j in 0..result.size {
-    every i in 0..j { vertices[result[i]].point <= vertices[result[j]].point }
-  }
-
-  claim every ring in rings {
-    every vertex in ring { result.has(vertex) }
-  }
-
-  var is_corner = List.filled(vertices.size, false)
-  for done, ring in rings {
-    invariant every seen in rings[..done] { are_marked(seen, is_corner) }
-
-    for vertex in ring { is_corner[vertex] = true }
-  }
-
-  var corners = List.filled_by(vertices.size, vertex => vertex)
-  prove every vertex in 0..vertices.size { corners[vertex] == vertex and corners.has(vertex) }
-  corners.retain(vertex => is_corner[vertex])
-
-  // Sorting keeps these, and they're much quicker to prove before it.
-  prove every vertex in 0..vertices.size { not is_corner[vertex] or corners.has(vertex) }
-  prove every ring in rings {
-    every vertex in ring { corners.has(vertex) }
-  }
-
-  corners.sort_by(vertex => vertices[vertex].point)
-  corners
-}
-
-// Replaces each vertex with its rank, and turns the ring so that the least comes first.
-fn renumber(edit ring: List<Int>, ranks: [Int]) {
-  proved require are_below(ring, ranks.size)
-  claim is_rotation(ring, pick(ranks, old ring))
-
-  for edit vertex in ring { vertex = ranks[vertex] }
-  prove ring == pick(ranks, old ring)
-  ring.rotate_left(ring.find_min_by(rank => rank) else never)
-}
-
-fn faces_of(take rings: List<List<Int>>, sites: [Site]) -> List<Face> {
-  proved require every ring in rings { are_below(ring, sites.size) }
-
-  claim result.size == old rings.size
-  claim every at, face in result {
-    face.corners == (old rings)[at] and face.fits(points_at(sites))
-  }
-
-  var faces = List<Face>()
-  for done, ring in take rings {
-    invariant faces.size == done
-
-    plane = Plane.through(sites[ring[0]].point, sites[ring[1]].point, sites[ring[2]].point)
-    faces.push(Face { corners: ring, plane })
-  }
-
-  faces
+  ordering.surface_of(mesh.vertices, patches.rings_of(mesh), points)
 }
 
 pub fn locate(corners: [Safe3], faces: [Face], point: Safe3) -> Location {

@@ -3,12 +3,16 @@
 
 import ../points { Point2, Point3 }
 import ../terms2 { Direction2, area, following, is_convex, side_of, straddles }
-import ../terms3 { Direction3, along, cross, zero }
+import ../terms3 { Direction3, along, cross, direction_of, zero }
 import ./plane
 import ./space
 
 // A way to look at the planes that have some normal, from one side or the other.
 pub spec data View { normal: Direction3, is_mirrored: Bool }
+
+pub spec fn front_view(normal: Point3) -> View {
+  View { normal: direction_of(normal), is_mirrored: false }
+}
 
 pub spec fn mirror(point: Point2) -> Point2 { Point2 { x: point.y, y: point.x } }
 
