@@ -7,6 +7,7 @@ pub module
 
 import ./geometry/collision { Shift2 }
 import ./geometry/difference { Shift }
+import ./geometry/locating
 import ./geometry/outline
 import ./geometry/points as geometry { Safe2, Safe3 }
 import ./geometry/proofs/plane
@@ -301,7 +302,7 @@ pub type Hull3<Tag: Owned + Copy = ()> {
   points: List<Safe3>,
 }
   claim points_of(@corners) == @points
-  claim surface.is_locatable(@points, @faces)
+  claim locating.is_locatable(@points, @faces)
   claim (@faces.size <= 2) == terms3.is_flat(@points)
 
 Hull3 is Equal
@@ -437,7 +438,7 @@ pub fn Hull3.locate(self, point: Point3) -> Location {
   }
 
   proof if not point.is_in_range() { space.enclosed_is_in_range(@points, point) }
-  if point.is_in_range() { surface.locate(@points, @faces, point) } else { :outside }
+  if point.is_in_range() { locating.locate(@points, @faces, point) } else { :outside }
 }
 
 // Whether a point is inside or on the hull.

@@ -1,6 +1,6 @@
-// What the proofs about corners and faces need.
+// Why one face is enough to say whether a point is on a flat polygon.
 
-part of surface
+part of locating
 
 proof fn enclosed_by_rim(corners: [Point3], face: Face, point: Point3) {
   require face.fits(corners), face.is_rim_of(corners)
