@@ -303,7 +303,7 @@ pub type Hull3<Tag: Owned + Copy = ()> {
 }
   claim points_of(@corners) == @points
   claim locating.is_locatable(@points, @faces)
-  claim (@faces.size <= 2) == terms3.is_flat(@points)
+  claim surface.is_solid(@faces) == not terms3.is_flat(@points)
 
 Hull3 is Equal
 
@@ -388,7 +388,7 @@ pub fn Hull3.shape(self) -> Shape {
       and (result == :segment) == (@corners.size == 2)
   }
 
-  if @faces.size > 2 { :solid } else { flat_shape(@corners.size) }
+  if surface.is_solid(@faces) { :solid } else { flat_shape(@corners.size) }
 }
 
 // The triangles that join a ring's first corner to each of the edges among its first few.

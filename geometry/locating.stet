@@ -6,7 +6,7 @@ import ./points { Location, Point3, Safe3, are_in_line, pick, reach3, turn }
 import ./polygon { shadow }
 import ./proofs/shadows { front_view }
 import ./proofs/space
-import ./surface { Face }
+import ./surface { Face, is_solid }
 import ./terms2
 import ./terms3 { along, encloses, is_ascending }
 
@@ -14,22 +14,22 @@ import ./terms3 { along, encloses, is_ascending }
 // is in the plane of its corners.
 pub spec fn is_locatable(corners: [Point3], faces: [Face]) -> Bool {
   (every face in faces { face.fits(corners) })
-    and (faces.size > 2 or is_ascending(corners))
-    and (faces.size > 2 or corners.size < 3 or (faces.size == 2 and faces[0].is_rim_of(corners)))
+    and (is_solid(faces) or is_ascending(corners))
+    and (is_solid(faces) or corners.size < 3 or (faces.size == 2 and faces[0].is_rim_of(corners)))
 }
 
 pub fn locate(corners: [Safe3], faces: [Face], point: Safe3) -> Location {
   proved require is_locatable(corners, faces)
-  claim if faces.size <= 2 {
+  claim if not is_solid(faces) {
     result == if encloses(corners, point) { :on } else { :outside }
   }
 
-  claim if faces.size > 2 {
+  claim if is_solid(faces) {
     (result == :outside) == (any face in faces { face.height(corners, point) > 0 })
       and (result == :inside) == every face in faces { face.height(corners, point) < 0 }
   }
 
-  if faces.size > 2 { return locate_in_solid(faces, point) }
+  if is_solid(faces) { return locate_in_solid(faces, point) }
   proof if 1 <= corners.size <= 2 {
     space.enclosed_by_ends(corners, corners[0], corners[corners.size - 1], point)
   }

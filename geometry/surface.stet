@@ -21,6 +21,9 @@ pub data Face {
   plane: Plane,
 }
 
+// A flat polygon has two faces, back to back, and anything less has none.
+pub fn is_solid(faces: [Face]) -> Bool { faces.size > 2 }
+
 // Whether a face has at least three of these corners, and the plane through the first three.
 pub spec fn Face.fits(self, corners: [Point3]) -> Bool {
   @corners.size >= 3
@@ -70,7 +73,7 @@ pub spec fn Surface.wraps(self, points: [Point3]) -> Bool {
 pub fn of(points: [Safe3]) -> Surface {
   claim result.fits(points)
   claim is_locatable(pick(points, result.corners), result.faces)
-  claim (result.faces.size <= 2) == is_flat(points)
+  claim is_solid(result.faces) == not is_flat(points)
   claim is_flat(pick(points, result.corners)) == is_flat(points)
   claim if is_flat(points) { result.wraps(points) }
 
