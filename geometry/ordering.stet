@@ -28,54 +28,17 @@ pub fn surface_of(
   }
 
   corners = sorted_corners(vertices, rings)
-  var ranks = List.filled(vertices.size, 0)
-  for rank, vertex in corners {
-    invariant ranks.size == vertices.size
-    invariant every seen in corners[..rank] {
-      0 <= ranks[seen] < rank and corners[ranks[seen]] == seen
-    }
-
-    ranks[vertex] = rank
-  }
-
-  sites = corners.map(vertex => vertices[vertex])
-  for at, edit ring in rings {
-    invariant rings.size == old rings.size
-    invariant every i in 0..at { is_rotation(rings[i], pick(ranks, (old rings)[i])) }
-    invariant every i in at..rings.size { rings[i] == (old rings)[i] }
-
-    renumber(edit ring, ranks)
-  }
-
-  prove every ring in rings { are_in_bounds(ring, sites.size) }
-
-  prove every at in 0..rings.size {
-    is_rotation(pick(points_at(sites), rings[at]), pick(points_at(vertices), (old rings)[at]))
-  } by {
-    prove pick(points_at(sites), pick(ranks, (old rings)[at]))
-      == pick(points_at(vertices), (old rings)[at])
-    picking_keeps_rotation(points_at(sites), rings[at], pick(ranks, (old rings)[at]))
-  }
-
+  renumber_all(edit rings, corners, vertices)
   rings.sort()
-  prove every turned in rings {
-    any ring in old rings {
-      is_rotation(pick(points_at(sites), turned), pick(points_at(vertices), ring))
-    }
-  }
-
-  indexes = sites.map(site => site.index)
-  prove pick(points, indexes) == points_at(sites)
-  Surface { corners: indexes, faces: faces_of(rings, sites) }
+  sites = corners.map(vertex => vertices[vertex])
+  surface = Surface { corners: sites.map(site => site.index), faces: faces_of(rings, sites) }
+  proof surface_is_in_order(surface, points, corners, vertices, old rings)
+  surface
 }
 
 // Returns the vertices that are in some ring, in the order of their points.
 fn sorted_corners(vertices: [Site], rings: [List<Int>]) -> List<Int> {
-  claim are_in_bounds(result, vertices.size), are_distinct(result)
-  claim every j in 0..result.size {
-    every i in 0..j { vertices[result[i]].point <= vertices[result[j]].point }
-  }
-
+  claim are_in_bounds(result, vertices.size), are_distinct(result), is_in_order(result, vertices)
   claim every ring in rings {
     every vertex in ring { result.has(vertex) }
   }
@@ -99,6 +62,53 @@ fn sorted_corners(vertices: [Site], rings: [List<Int>]) -> List<Int> {
 
   corners.sort_by(vertex => vertices[vertex].point)
   corners
+}
+
+// Has the rings list positions in the corners, and not in the vertices.
+fn renumber_all(edit rings: List<List<Int>>, corners: [Int], vertices: [Site]) {
+  proved require are_in_bounds(corners, vertices.size)
+
+  spec sites = pick(vertices, corners)
+
+  proved require every ring in rings {
+    every vertex in ring { corners.has(vertex) }
+  }
+
+  claim rings.size == old rings.size
+  claim every turned in rings {
+    any ring in old rings { is_same_ring(turned, sites, ring, vertices) }
+  }
+
+  ranks = ranks_of(corners, vertices.size)
+  for at, edit ring in rings {
+    invariant rings.size == old rings.size
+    invariant every i in 0..at { is_same_ring(rings[i], sites, (old rings)[i], vertices) }
+    invariant every i in at..rings.size { rings[i] == (old rings)[i] }
+
+    renumber(edit ring, ranks)
+    proof ranking_keeps_ring(ring, sites, (old rings)[at], vertices, ranks)
+  }
+}
+
+// Returns each vertex's rank, which is its position in the corners if it's one of them.
+fn ranks_of(corners: [Int], vertex_count: Size) -> List<Int> {
+  proved require are_in_bounds(corners, vertex_count)
+  claim result.size == vertex_count
+  claim every vertex in corners {
+    0 <= result[vertex] < corners.size and corners[result[vertex]] == vertex
+  }
+
+  var ranks = List.filled(vertex_count, 0)
+  for rank, vertex in corners {
+    invariant ranks.size == vertex_count
+    invariant every seen in corners[..rank] {
+      0 <= ranks[seen] < rank and corners[ranks[seen]] == seen
+    }
+
+    ranks[vertex] = rank
+  }
+
+  ranks
 }
 
 // Replaces each vertex with its rank, and turns the ring so that the least comes first.
