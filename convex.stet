@@ -5,8 +5,10 @@
 
 pub module
 
-import ./geometry/collision { Shift2 }
-import ./geometry/difference { Shift }
+import ./geometry/collision
+import ./geometry/collision2
+import ./geometry/collision3
+import ./geometry/difference { Shift2, Shift3 }
 import ./geometry/locating
 import ./geometry/outline
 import ./geometry/points as geometry { Safe2, Safe3 }
@@ -233,7 +235,7 @@ pub fn Hull2.contact<Tag: Owned + Copy, OtherTag: Owned + Copy>(
 
   claim if scene2.is_shift(offset) { succeeds and scene.has_contact(result) } else { fails :offset }
 
-  collision.contact2(@points, other.points, Shift2.of(offset) else fail TooFar.offset)
+  collision2.contact(@points, other.points, Shift2.of(offset) else fail TooFar.offset)
 }
 
 // Says when another hull meets this one, as it goes in a straight line from the offset at time 0 to
@@ -252,7 +254,7 @@ pub fn Hull2.sweep<Tag: Owned + Copy, OtherTag: Owned + Copy>(
 
   safe_offset = Shift2.of(offset) else fail TooFar.offset
   safe_move = Shift2.of(move) else fail TooFar.move
-  collision.sweep2(@points, other.points, safe_offset, safe_move)
+  collision2.sweep(@points, other.points, safe_offset, safe_move)
 }
 
 // Returns the first tick, from 0 to the count, by which another hull has met this one, or none if
@@ -285,7 +287,7 @@ pub fn Hull2.first_tick<Tag: Owned + Copy, OtherTag: Owned + Copy>(
   safe_offset = Shift2.of(offset) else fail TooFar.offset
   if count < 0 { fail NegativeCount {} }
   move = ticks.whole_move2(velocity, count) else fail TooFar.move
-  encounter = collision.sweep2(@points, other.points, safe_offset, move)
+  encounter = collision2.sweep(@points, other.points, safe_offset, move)
   tick = encounter.map(found => ticks.tick_of(found, count))
   proof ticks.tick_is_first2(scene, count, move, encounter, tick)
   tick
@@ -494,7 +496,7 @@ pub fn Hull3.contact<Tag: Owned + Copy, OtherTag: Owned + Copy>(
 
   claim if scene3.is_shift(offset) { succeeds and scene.has_contact(result) } else { fails :offset }
 
-  collision.contact3(@points, other.points, Shift.of(offset) else fail TooFar.offset)
+  collision3.contact(@points, other.points, Shift3.of(offset) else fail TooFar.offset)
 }
 
 // Says when another hull meets this one, as it goes in a straight line from the offset at time 0 to
@@ -511,9 +513,9 @@ pub fn Hull3.sweep<Tag: Owned + Copy, OtherTag: Owned + Copy>(
   claim (fails :move) == (scene3.is_shift(offset) and not scene3.is_shift(move))
   claim if succeeds { scene.has_encounter(result) }
 
-  safe_offset = Shift.of(offset) else fail TooFar.offset
-  safe_move = Shift.of(move) else fail TooFar.move
-  collision.sweep3(@points, other.points, safe_offset, safe_move)
+  safe_offset = Shift3.of(offset) else fail TooFar.offset
+  safe_move = Shift3.of(move) else fail TooFar.move
+  collision3.sweep(@points, other.points, safe_offset, safe_move)
 }
 
 // Returns the first tick, from 0 to the count, by which another hull has met this one, or none if
@@ -543,10 +545,10 @@ pub fn Hull3.first_tick<Tag: Owned + Copy, OtherTag: Owned + Copy>(
     succeeds and scene.has_first_tick(count, result)
   }
 
-  safe_offset = Shift.of(offset) else fail TooFar.offset
+  safe_offset = Shift3.of(offset) else fail TooFar.offset
   if count < 0 { fail NegativeCount {} }
   move = ticks.whole_move3(velocity, count) else fail TooFar.move
-  encounter = collision.sweep3(@points, other.points, safe_offset, move)
+  encounter = collision3.sweep(@points, other.points, safe_offset, move)
   tick = encounter.map(found => ticks.tick_of(found, count))
   proof ticks.tick_is_first3(scene, count, move, encounter, tick)
   tick

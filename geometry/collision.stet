@@ -1,20 +1,15 @@
-// How two hulls meet, worked out from where a line crosses their difference.
+// How two hulls meet, worked out from where a line crosses their difference. Each direction here is
+// a Normal, which collision2 and collision3 turn into a point of their own kind.
 
 part proofs/collision
 
 import ./crossing { Crossing, time_at }
-import ./difference { Difference, Normal, Padding, Shift, is_within, max_shift, origin }
-import ./points { Point2, Point3, Safe2, Safe3 }
+import ./difference { Difference, Normal, Shift3, origin }
+import ./points { Point3 }
 import ./portal { Course, Missed }
 import ./proofs/meeting { compares_to_clipped, crossing_is_exact, is_clipped }
-import ./proofs/scenes {
-  are_lifted, is_multiple, plane_agrees, plane_keeps_directions, space_agrees,
-  space_keeps_directions, upright,
-}
-import ./ratios { Fraction, gcd, reduced }
-import ./scene2 { Scene2 }
-import ./scene3 { Scene3 }
-import ./terms3 { Direction3, along, direction_of, zero }
+import ./ratios { Fraction, reduced }
+import ./terms3 { Direction3, along, zero }
 import ./times { Time }
 
 // Each direction points from the first hull toward the second.
@@ -49,90 +44,10 @@ internal spec fn Encounter.includes(self, time: Time) -> Bool {
   not time.is_before(@first.time()) and not @last.time().is_before(time)
 }
 
-// Hulls in the plane meet just as they would in space, if the first were a prism with the second
-// halfway up it.
-const prism: Padding = Point3 { x: 0, y: 0, z: 1 }
-
-pub fn lifted(point: Point2) -> Point3 { Point3 { x: point.x, y: point.y, z: 0 } }
-
-fn lifted_all(points: [Safe2]) -> List<Safe3> {
-  claim are_lifted(result, points)
-
-  points.map(point => lifted(point))
-}
-
-pub type Shift2 = Point2 where is_within(lifted(it), max_shift)
-
-pub fn contact2(first: [Safe2], second: [Safe2], offset: Shift2) -> Contact<Point2> {
-  spec scene = Scene2.still(first, second, offset)
-
-  claim scene.has_contact(result)
-
-  if first.is_empty() or second.is_empty() { return :apart(none) }
-  (a, b) = (lifted_all(first), lifted_all(second))
-  difference = Difference { first: a, second: b, offset: lifted(offset), padding: prism }
-  proof plane_agrees(difference, scene)
-  proof plane_keeps_directions(difference, scene, Time.start())
-  match find_contact(difference) {
-    :apart(normal) => :apart(normal.map(found => direction2(found)))
-    :touching(normal) => :touching(direction2(normal))
-    :overlapping => :overlapping
-  }
-}
-
-pub fn contact3(first: [Safe3], second: [Safe3], offset: Shift) -> Contact<Point3> {
-  claim Scene3.still(first, second, offset).has_contact(result)
-
-  if first.is_empty() or second.is_empty() { return :apart(none) }
-  difference = Difference { first, second, offset }
-  proof space_agrees(difference, origin)
-  proof space_keeps_directions(difference, origin, Time.start())
-  match find_contact(difference) {
-    :apart(normal) => :apart(normal.map(found => direction3(found)))
-    :touching(normal) => :touching(direction3(normal))
-    :overlapping => :overlapping
-  }
-}
-
-pub fn sweep2(first: [Safe2], second: [Safe2], offset: Shift2, move: Shift2) -> Encounter<Point2>? {
-  spec scene = Scene2 { first, second, offset, move }
-
-  claim scene.has_encounter(result)
-
-  if first.is_empty() or second.is_empty() { return none }
-  (a, b) = (lifted_all(first), lifted_all(second))
-  difference = Difference { first: a, second: b, offset: lifted(offset), padding: prism }
-  proof plane_agrees(difference, scene)
-  found = try find_encounter(difference, lifted(move))
-  proof plane_keeps_directions(difference, scene, found.first.time())
-  Encounter {
-    first: found.first,
-    last: found.last,
-    overlaps: found.overlaps,
-    direction: found.direction.map(normal => direction2(normal)),
-  }
-}
-
-pub fn sweep3(first: [Safe3], second: [Safe3], offset: Shift, move: Shift) -> Encounter<Point3>? {
-  claim Scene3 { first, second, offset, move }.has_encounter(result)
-
-  if first.is_empty() or second.is_empty() { return none }
-  difference = Difference { first, second, offset }
-  proof space_agrees(difference, move)
-  found = try find_encounter(difference, move)
-  proof space_keeps_directions(difference, move, found.first.time())
-  Encounter {
-    first: found.first,
-    last: found.last,
-    overlaps: found.overlaps,
-    direction: found.direction.map(normal => direction3(normal)),
-  }
-}
-
 // Any line through the origin would do. Along an axis, the normals that are beside it stay small.
 const sideways: Course = Point3 { x: 1, y: 0, z: 0 }
 
-fn find_contact(difference: Difference) -> Contact<Normal> {
+pub fn find_contact(difference: Difference) -> Contact<Normal> {
   claim is_contact(result, difference)
 
   found = crossing.find(difference, sideways) catch Missed { normal } { return :apart(normal) }
@@ -148,7 +63,7 @@ const start = Fraction { numerator: 0, denominator: 1 }
 const end = Fraction { numerator: 1, denominator: 1 }
 
 // The hulls meet whenever the part of the move that's been made is a point of their difference.
-fn find_encounter(difference: Difference, move: Shift) -> Encounter<Normal>? {
+pub fn find_encounter(difference: Difference, move: Shift3) -> Encounter<Normal>? {
   claim is_encounter(result, difference, move)
 
   if move == origin {
@@ -184,29 +99,4 @@ fn find_encounter(difference: Difference, move: Shift) -> Encounter<Normal>? {
   proof ratios.one_is_coprime(0)
   proof clipped_is_encounter(answer, found, difference, move)
   answer
-}
-
-// A plane that parts the prism from the second hull still does when it's stood upright.
-fn direction2(normal: Normal) -> Point2 {
-  proved require upright(normal.direction()) != zero()
-  claim scene2.is_reduced(result),
-    is_multiple(upright(normal.direction()), direction_of(lifted(result)))
-
-  direction = direction3(Normal { ..normal, z: 0 })
-  Point2 { x: direction.x, y: direction.y }
-}
-
-// A face of a difference is parallel to two edges of the hulls or axes. Their cross product is at
-// most 8 * 10^18, so in lowest terms, the face's normal fits in Ints.
-fn direction3(normal: Normal) -> Point3 {
-  proved require normal.direction() != zero()
-  claim scene3.is_reduced(result), is_multiple(normal.direction(), direction_of(result))
-  claim (result.z == 0) == (normal.z == 0)
-
-  partial = gcd(normal.x, normal.y)
-  factor = gcd(partial, normal.z)
-  proof ratios.dividing_reduces(factor, partial, normal.x, normal.y, normal.z)
-  short = Point3 { x: Int(normal.x / factor), y: Int(normal.y / factor), z: Int(normal.z / factor) }
-  proof scenes.dividing_shortens(normal.direction(), factor, direction_of(short))
-  short
 }

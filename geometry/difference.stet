@@ -4,7 +4,7 @@
 
 must only panic explicitly
 
-import ./points { Point3, Safe3, find_farthest }
+import ./points { Point2, Point3, Safe3, find_farthest }
 import ./terms3 { Direction3, along, extent, gap, opposite, zero }
 import ./times { Time }
 
@@ -15,7 +15,8 @@ pub fn is_within(point: Point3, limit: Size) -> Bool {
   -limit <= point.x <= limit and -limit <= point.y <= limit and -limit <= point.z <= limit
 }
 
-pub type Shift = Point3 where is_within(it, max_shift)
+pub type Shift2 = Point2 where -max_shift <= it.x <= max_shift and -max_shift <= it.y <= max_shift
+pub type Shift3 = Point3 where is_within(it, max_shift)
 
 // A point of a difference is made of two corners, an offset and a padding, so it's under 2^32.
 pub type Spot = Point3 where is_within(it, 1 << 32)
@@ -23,7 +24,7 @@ pub type Spot = Point3 where is_within(it, 1 << 32)
 // The step from one of those to another.
 pub type Step = Point3 where is_within(it, 1 << 33)
 
-pub const origin: Shift = Point3 { x: 0, y: 0, z: 0 }
+pub const origin: Shift3 = Point3 { x: 0, y: 0, z: 0 }
 
 // A direction that's made from two steps, which an Int is too small for.
 pub data Normal { x: NormalPart, y: NormalPart, z: NormalPart }
@@ -60,7 +61,7 @@ pub fn Normal.reach(self, point: Spot) -> i128 {
 pub data Difference {
   first: [Safe3],
   second: [Safe3],
-  offset: Shift,
+  offset: Shift3,
   // It's stretched this far both ways along each axis, which gives a flat one some thickness.
   padding: Padding = origin,
 } where first.size > 0 and second.size > 0

@@ -4,7 +4,7 @@ must only panic explicitly
 
 part proofs/portal
 
-import ./difference { Difference, Normal, Shift, Spot, Wall, origin, step }
+import ./difference { Difference, Normal, Shift3, Spot, Wall, origin, step }
 import ./points { Point3 }
 import ./proofs/lines {
   along_leftward, area, is_threaded, leftward, winding, winding_flips, windings_flip,
@@ -12,7 +12,7 @@ import ./proofs/lines {
 import ./terms3 { Direction3, along, opposite, zero }
 
 // The direction of a line through the origin.
-pub type Course = Shift where it != origin
+pub type Course = Shift3 where it != origin
 
 // The line is in a plane with this normal, and the whole difference is strictly behind that plane.
 pub data Missed { normal: Normal }

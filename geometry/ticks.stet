@@ -2,8 +2,8 @@
 
 part proofs/ticks
 
-import ./collision { Encounter, Shift2 }
-import ./difference { Shift }
+import ./collision { Encounter }
+import ./difference { Shift2, Shift3 }
 import ./points { Point2, Point3 }
 import ./scene2 { Scene2 }
 import ./scene3 { Scene3 }
@@ -16,8 +16,8 @@ pub fn whole_move2(velocity: Point2, count: Int) -> Shift2? {
   Shift2.of(Point2 { x: try velocity.x.checked_mul(count), y: try velocity.y.checked_mul(count) })
 }
 
-pub fn whole_move3(velocity: Point3, count: Int) -> Shift? {
-  Shift.of(Point3 {
+pub fn whole_move3(velocity: Point3, count: Int) -> Shift3? {
+  Shift3.of(Point3 {
     x: try velocity.x.checked_mul(count),
     y: try velocity.y.checked_mul(count),
     z: try velocity.z.checked_mul(count),

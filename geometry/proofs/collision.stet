@@ -3,7 +3,7 @@
 part of collision
 
 // Whether the origin is outside, on or inside the difference, as a contact says.
-spec fn is_contact(contact: Contact<Normal>, difference: Difference) -> Bool {
+pub spec fn is_contact(contact: Contact<Normal>, difference: Difference) -> Bool {
   match contact {
     :apart(found) => found is some(normal) and difference.bound(normal.direction()) < 0
     :touching(normal) => normal.direction() != zero()
@@ -14,7 +14,11 @@ spec fn is_contact(contact: Contact<Normal>, difference: Difference) -> Bool {
   }
 }
 
-spec fn is_encounter(encounter: Encounter<Normal>?, difference: Difference, move: Point3) -> Bool {
+pub spec fn is_encounter(
+  encounter: Encounter<Normal>?,
+  difference: Difference,
+  move: Point3,
+) -> Bool {
   found = encounter
     else return every time: Time { not (time.is_on_move() and difference.holds(move, time)) }
   found.has_sound_times()

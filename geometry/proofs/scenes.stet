@@ -1,6 +1,6 @@
 // Why what's true of a difference is true of its two hulls, in space and in the plane.
 
-import ../collision { lifted }
+import ../collision2 { lifted }
 import ../difference { Difference, origin }
 import ../points { Point2, Point3 }
 import ../ratios { Weights }
