@@ -18,6 +18,18 @@ pub type Contact<Point> =
   | touching(Point)
   | overlapping
 
+// The same contact, with any direction converted.
+internal fn Contact.map_direction<Point, Other>(
+  self,
+  convert: pure fn(Point) -> Other,
+) -> Contact<Other> {
+  match self {
+    :apart(direction) => :apart(direction.map(convert))
+    :touching(direction) => :touching(convert(direction))
+    :overlapping => :overlapping
+  }
+}
+
 // The part of a move during which two hulls share a point.
 pub data Encounter<Point> {
   // Both are from 0 to 1, and the hulls meet at both.
@@ -28,6 +40,14 @@ pub data Encounter<Point> {
   // It shows that they touch at the first time, and points against the move. It's none if they
   // already meet at time 0.
   direction: Point?,
+}
+
+// The same encounter, with any direction converted.
+internal fn Encounter.map_direction<Point, Other>(
+  self,
+  convert: pure fn(Point) -> Other,
+) -> Encounter<Other> {
+  Encounter { first: @first, last: @last, overlaps: @overlaps, direction: @direction.map(convert) }
 }
 
 // Whether the times are in lowest terms and in order, and there's a direction just after time 0.

@@ -21,11 +21,7 @@ pub fn contact(first: [Safe2], second: [Safe2], offset: Shift2) -> Contact<Point
   difference = Difference { first: a, second: b, offset: lifted(offset), padding: prism }
   proof plane_agrees(difference, scene)
   proof plane_keeps_directions(difference, scene, Time.start())
-  match find_contact(difference) {
-    :apart(normal) => :apart(normal.map(found => direction2(found)))
-    :touching(normal) => :touching(direction2(normal))
-    :overlapping => :overlapping
-  }
+  find_contact(difference).map_direction(normal => direction2(normal))
 }
 
 pub fn sweep(first: [Safe2], second: [Safe2], offset: Shift2, move: Shift2) -> Encounter<Point2>? {
@@ -39,12 +35,7 @@ pub fn sweep(first: [Safe2], second: [Safe2], offset: Shift2, move: Shift2) -> E
   proof plane_agrees(difference, scene)
   found = try find_encounter(difference, lifted(move))
   proof plane_keeps_directions(difference, scene, found.first.time())
-  Encounter {
-    first: found.first,
-    last: found.last,
-    overlaps: found.overlaps,
-    direction: found.direction.map(normal => direction2(normal)),
-  }
+  found.map_direction(normal => direction2(normal))
 }
 
 // It stretches the first hull up and down into a prism.

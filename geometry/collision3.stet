@@ -16,11 +16,7 @@ pub fn contact(first: [Safe3], second: [Safe3], offset: Shift3) -> Contact<Point
   difference = Difference { first, second, offset }
   proof space_agrees(difference, origin)
   proof space_keeps_directions(difference, origin, Time.start())
-  match find_contact(difference) {
-    :apart(normal) => :apart(normal.map(found => direction3(found)))
-    :touching(normal) => :touching(direction3(normal))
-    :overlapping => :overlapping
-  }
+  find_contact(difference).map_direction(normal => direction3(normal))
 }
 
 pub fn sweep(first: [Safe3], second: [Safe3], offset: Shift3, move: Shift3) -> Encounter<Point3>? {
@@ -31,12 +27,7 @@ pub fn sweep(first: [Safe3], second: [Safe3], offset: Shift3, move: Shift3) -> E
   proof space_agrees(difference, move)
   found = try find_encounter(difference, move)
   proof space_keeps_directions(difference, move, found.first.time())
-  Encounter {
-    first: found.first,
-    last: found.last,
-    overlaps: found.overlaps,
-    direction: found.direction.map(normal => direction3(normal)),
-  }
+  found.map_direction(normal => direction3(normal))
 }
 
 // A face of a difference is parallel to two edges of the hulls or axes. Their cross product is at
