@@ -287,10 +287,7 @@ pub fn Hull2.first_tick<Tag: Owned + Copy, OtherTag: Owned + Copy>(
   safe_offset = Shift2.of(offset) else fail TooFar.offset
   if count < 0 { fail NegativeCount {} }
   move = ticks.whole_move2(velocity, count) else fail TooFar.move
-  encounter = collision2.sweep(@points, other.points, safe_offset, move)
-  tick = encounter.map(found => ticks.tick_of(found, count))
-  proof ticks.tick_is_first2(scene, count, move, encounter, tick)
-  tick
+  ticks.first_tick2(@points, other.points, safe_offset, move, count, proof_only(velocity))
 }
 
 // A convex hull in space: nothing, a point, a segment, a flat polygon or a solid.
@@ -548,8 +545,5 @@ pub fn Hull3.first_tick<Tag: Owned + Copy, OtherTag: Owned + Copy>(
   safe_offset = Shift3.of(offset) else fail TooFar.offset
   if count < 0 { fail NegativeCount {} }
   move = ticks.whole_move3(velocity, count) else fail TooFar.move
-  encounter = collision3.sweep(@points, other.points, safe_offset, move)
-  tick = encounter.map(found => ticks.tick_of(found, count))
-  proof ticks.tick_is_first3(scene, count, move, encounter, tick)
-  tick
+  ticks.first_tick3(@points, other.points, safe_offset, move, count, proof_only(velocity))
 }

@@ -12,7 +12,7 @@ spec fn on_move(time: Time, count: Int) -> Time {
   if count == 0 { Time.start() } else { Time { ..time, denominator: time.denominator * count } }
 }
 
-pub spec fn is_rounded_up(tick: Int, time: Time, count: Int) -> Bool {
+spec fn is_rounded_up(tick: Int, time: Time, count: Int) -> Bool {
   (tick - 1) * time.denominator < time.numerator * count <= tick * time.denominator
 }
 
@@ -43,7 +43,7 @@ proof fn meets_alike2(scene: Scene2, count: Int, move: Point2, time: Time, fract
   }
 }
 
-pub proof fn tick_is_first2(
+proof fn tick_is_first2(
   scene: Scene2,
   count: Int,
   move: Point2,
@@ -111,7 +111,7 @@ proof fn meets_alike3(scene: Scene3, count: Int, move: Point3, time: Time, fract
   }
 }
 
-pub proof fn tick_is_first3(
+proof fn tick_is_first3(
   scene: Scene3,
   count: Int,
   move: Point3,
