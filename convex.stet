@@ -119,10 +119,6 @@ Hull2 is Equal
 // Returns the hull of points that have no tags.
 pub fn hull2(points: [Point2]) -> Hull2 fails OutOfRange {
   claim fails == points.any(point => not point.is_in_range())
-  claim if succeeds {
-    every corner in result.corners { points.has(corner.point) }
-  }
-
   claim if succeeds { terms2.is_hull_of(points_of(result.corners), points) }
   claim if succeeds {
     every point in points { result.contains(point) }
@@ -319,6 +315,8 @@ pub spec fn is_hull3_of(corners: [Point3], points: [Point3]) -> Bool {
 // Returns the hull of points that have no tags.
 pub fn hull3(points: [Point3]) -> Hull3 fails OutOfRange {
   claim fails == points.any(point => not point.is_in_range())
+
+  // is_hull3_of says this only of flat points, so it's claimed here for solids too.
   claim if succeeds {
     every corner in result.corners { points.has(corner.point) }
   }

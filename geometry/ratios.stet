@@ -9,6 +9,8 @@ import ./times { Time }
 // An i128 that can be negated.
 pub type Wide = i128 where it > i128.min_value()
 
+// How many times to take each of two or three numbers. A claim's `any` or `every` over an Int would
+// stop at 64 bits, but these parts have no limit, so they can be as large as an i128 needs.
 pub spec data Weights { x: Int, y: Int, z: Int = 0 }
 
 // Whether they have no common factor, which is when some multiples of them add up to 1.

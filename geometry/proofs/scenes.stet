@@ -3,7 +3,6 @@
 import ../collision2 { lifted }
 import ../difference { Difference, origin }
 import ../points { Point2, Point3 }
-import ../ratios { Weights }
 import ../scene2 { Scene2 }
 import ../scene3 { Scene3 }
 import ../terms2 { Direction2 }
@@ -15,20 +14,25 @@ spec fn scaled(factor: Int, d: Direction3) -> Direction3 {
   Direction3 { x: factor * d.x, y: factor * d.y, z: factor * d.z }
 }
 
+// A whole number of any size. An `any` over an Int would stop at 64 bits, and the common factor of
+// a normal's parts may need more.
+spec data Factor { value: Int }
+
+// Whether one direction is a positive whole number of times the other.
 pub spec fn is_multiple(long: Direction3, short: Direction3) -> Bool {
   opaque
-  any factor: Weights { factor.x > 0 and long == scaled(factor.x, short) }
+  any factor: Factor { factor.value > 0 and long == scaled(factor.value, short) }
 }
 
 pub proof fn dividing_shortens(d: Direction3, factor: Int, short: Direction3) {
   require factor > 0, d == scaled(factor, short)
   claim is_multiple(d, short)
 
-  factor_shows_multiple(d, short, Weights { x: factor, y: 0 })
+  factor_shows_multiple(d, short, Factor { value: factor })
 }
 
-proof fn factor_shows_multiple(long: Direction3, short: Direction3, factor: Weights) {
-  require factor.x > 0, long == scaled(factor.x, short)
+proof fn factor_shows_multiple(long: Direction3, short: Direction3, factor: Factor) {
+  require factor.value > 0, long == scaled(factor.value, short)
   claim is_multiple(long, short)
 }
 
@@ -56,13 +60,13 @@ proof fn length_is_ignored(scene: Scene3, time: Time, long: Direction3, short: D
   claim agree(scene.gap_at(time, long), scene.gap_at(time, short))
   claim agree(along(long, scene.move), along(short, scene.move))
 
-  prove every factor: Weights {
-    if factor.x > 0 and long == scaled(factor.x, short) {
+  prove every factor: Factor {
+    if factor.value > 0 and long == scaled(factor.value, short) {
       agree(scene.gap_at(time, long), scene.gap_at(time, short))
         and agree(along(long, scene.move), along(short, scene.move))
     }
   } by {
-    k = factor.x
+    k = factor.value
     extent_scales(scene.first, k, short)
     extent_scales(scene.second, k, opposite(short))
     prove opposite(long) == scaled(k, opposite(short))

@@ -264,7 +264,10 @@ pub proof fn enclosed_by_polygon(view: View, ring: [Point3], point: Point3) {
       and not straddles(view.show_all(ring), view.show(point)))
 
   (n, other) = (view.normal, view.other_side())
-  if along(n, point) > along(n, ring[0]) {} else if along(n, point) < along(n, ring[0]) {
+  if along(n, point) > along(n, ring[0]) {
+    // A point that's off the plane is beyond the whole ring, along the normal or its opposite.
+    prove terms3.is_beyond(ring, n, point)
+  } else if along(n, point) < along(n, ring[0]) {
     prove terms3.is_beyond(ring, Direction3 { x: -n.x, y: -n.y, z: -n.z }, point)
   } else if is_convex(view.show_all(ring)) {
     encloses_as_shadow(view, ring, point)
