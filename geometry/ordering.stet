@@ -81,10 +81,6 @@ fn renumber_all(edit rings: List<List<Int>>, corners: [Int], vertices: [Site]) {
 
   ranks = ranks_of(corners, vertices.size)
   for at, edit ring in rings {
-    invariant rings.size == old rings.size
-    invariant every i in 0..at { is_same_ring(rings[i], sites, (old rings)[i], vertices) }
-    invariant every i in at..rings.size { rings[i] == (old rings)[i] }
-
     renumber(edit ring, ranks)
     proof ranking_keeps_ring(ring, sites, (old rings)[at], vertices, ranks)
   }
@@ -99,15 +95,7 @@ fn ranks_of(corners: [Int], vertex_count: Size) -> List<Int> {
   }
 
   var ranks = List.filled(vertex_count, 0)
-  for rank, vertex in corners {
-    invariant ranks.size == vertex_count
-    invariant every seen in corners[..rank] {
-      0 <= ranks[seen] < rank and corners[ranks[seen]] == seen
-    }
-
-    ranks[vertex] = rank
-  }
-
+  for rank, vertex in corners { ranks[vertex] = rank }
   ranks
 }
 

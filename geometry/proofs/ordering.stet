@@ -31,13 +31,6 @@ pub spec fn is_rotation<T: Exact + Equal>(turned: [T], ring: [T]) -> Bool {
   any start in 0..ring.size { turned == ring[start..] + ring[..start] }
 }
 
-proof fn picking_keeps_rotation(points: [Point3], turned: [Int], ring: [Int]) {
-  require are_in_bounds(ring, points.size),
-    are_in_bounds(turned, points.size),
-    is_rotation(turned, ring)
-  claim is_rotation(pick(points, turned), pick(points, ring))
-}
-
 // Whether two rings go around the same points, though each has positions in its own list of sites.
 spec fn is_same_ring(turned: [Int], sites: [Site], ring: [Int], vertices: [Site]) -> Bool {
   are_in_bounds(turned, sites.size)
@@ -61,8 +54,6 @@ proof fn ranking_keeps_ring(
   claim is_same_ring(turned, sites, ring, vertices)
 
   prove pick(points_at(sites), pick(ranks, ring)) == pick(points_at(vertices), ring)
-
-  picking_keeps_rotation(points_at(sites), turned, pick(ranks, ring))
 }
 
 // What's known of the vertices at the corners carries over to their points.

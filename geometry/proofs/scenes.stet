@@ -27,13 +27,6 @@ pub spec fn is_multiple(long: Direction3, short: Direction3) -> Bool {
 pub proof fn dividing_shortens(d: Direction3, factor: Int, short: Direction3) {
   require factor > 0, d == scaled(factor, short)
   claim is_multiple(d, short)
-
-  factor_shows_multiple(d, short, Factor { value: factor })
-}
-
-proof fn factor_shows_multiple(long: Direction3, short: Direction3, factor: Factor) {
-  require factor.value > 0, long == scaled(factor.value, short)
-  claim is_multiple(long, short)
 }
 
 proof fn along_scales(factor: Int, d: Direction3, point: Point3) {
