@@ -1,6 +1,5 @@
 // How two hulls meet in the plane. They meet just as they would in space, if the first were a prism
-// with the second halfway up it. So this lifts them into space, and brings each direction back
-// down.
+// with the second halfway up it. So this lifts them into space, and lowers each direction.
 
 import ./collision { Contact, Encounter, find_contact, find_encounter }
 import ./collision3 { direction3 }

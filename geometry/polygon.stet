@@ -3,7 +3,7 @@
 part proofs/polygon
 
 import ./mesh { Site }
-import ./ordering { are_in_bounds, are_distinct, is_rotation, points_at }
+import ./ordering { are_distinct, are_in_bounds, is_rotation, points_at }
 import ./outline
 import ./points { Point2, Point3, Safe2, Safe3, is_first, pick }
 import ./proofs/plane

@@ -21,7 +21,7 @@ pub data Face {
   plane: Plane,
 }
 
-// A flat polygon has two faces, back to back, and anything less has none.
+// A solid has at least four faces. A flat polygon has two, and anything less has none.
 pub fn is_solid(faces: [Face]) -> Bool { faces.size > 2 }
 
 // Whether a face has at least three of these corners, and the plane through the first three.
